@@ -1,0 +1,75 @@
+// The shape of a pipeline: its stages, and the streams between them.
+
+import graph
+
+// One step of the pipeline. Parallel copies of a step are separate stages.
+pub data Stage {
+  name: Text,
+  // The names of the stages that send to this one. A source has none.
+  inputs: List<Text>,
+}
+
+// The stream that `stage` reads and `from` writes.
+pub data Input { stage: Text, from: Text }
+
+// Why a list of stages can't be checkpointed.
+pub type BadPipeline =
+  | no_stages
+  | repeated_stage(Text)
+  | repeated_input(Input)
+  | unknown_sender(Input)
+  // Each of these stages would wait forever for a marker from the next.
+  | cycle(List<Text>)
+
+pub Input is Shown {
+  fn text(self) -> Text { "the input of {@stage} from {@from}" }
+}
+
+pub BadPipeline is Shown {
+  fn text(self) -> Text {
+    match self {
+      :no_stages => "the pipeline has no stages"
+      :repeated_stage(name) => "two stages are named {name}"
+      :repeated_input(input) => "{input} is listed twice"
+      :unknown_sender(input) => "{input.stage} reads from {input.from}, which isn't a stage"
+      :cycle(names) => "these stages feed each other in a cycle: {names.join(", ")}"
+    }
+  }
+}
+
+pub type Topology {
+  // For each stage, the stages that are still sending to it.
+  pub readonly senders: Map<Text, Set<Text>>,
+}
+
+pub fn Topology.new(stages: [Stage]) -> Topology fails BadPipeline {
+  check(stages)
+  Topology { senders: Map.of(stages, stage => (stage.name, Set.of(stage.inputs))) }
+}
+
+pub fn Topology.has_stage(self, name: Str) -> Bool { @senders.has(name) }
+
+pub fn Topology.is_live(self, input: Input) -> Bool {
+  @senders.get(input.stage) is some(senders) and senders.has(input.from)
+}
+
+fn check(stages: [Stage]) fails BadPipeline {
+  if stages.is_empty() { fail :no_stages }
+
+  var names = Set<Text>()
+  for stage in stages {
+    if not names.add(stage.name) { fail :repeated_stage(stage.name) }
+  }
+
+  var inputs = Set<Input>()
+  for stage in stages {
+    for from in stage.inputs {
+      input = Input { stage: stage.name, from }
+      if not names.has(from) { fail :unknown_sender(input) }
+      if not inputs.add(input) { fail :repeated_input(input) }
+    }
+  }
+
+  edges = inputs.map(input => (input.stage, input.from))
+  if graph.dependency_order(names.keys(), edges) is :cycle(cycle) { fail :cycle(cycle) }
+}

@@ -1,0 +1,31 @@
+fn stage(name: Str, inputs: List<Text> = []) -> Stage { Stage { name, inputs } }
+
+test "stages may be listed in any order" {
+  topology = Topology([stage("count", ["north", "south"]), stage("south"), stage("north")])
+  expect topology.has_stage("south") and not topology.has_stage("west")
+  expect topology.is_live(Input { stage: "count", from: "north" })
+  expect not topology.is_live(Input { stage: "north", from: "count" })
+}
+
+test "a pipeline needs stages with different names" {
+  expect Topology([]) fails :no_stages
+  expect Topology([stage("scan"), stage("scan")]) fails :repeated_stage("scan")
+}
+
+test "each input names a different stage" {
+  expect Topology([stage("count", ["scan"])]) fails :unknown_sender(Input {
+    stage: "count",
+    from: "scan",
+  })
+
+  expect Topology([stage("scan"), stage("count", ["scan", "scan"])]) fails :repeated_input(Input {
+    stage: "count",
+    from: "scan",
+  })
+}
+
+test "a cycle is refused, and a diamond isn't one" {
+  expect Topology([stage("retry", ["retry"])]) fails :cycle(["retry"])
+  expect Topology([stage("a"), stage("b", ["a", "c"]), stage("c", ["b"])]) fails :cycle([_, _])
+  _ = Topology([stage("a"), stage("b", ["a"]), stage("c", ["a"]), stage("d", ["b", "c"])])
+}

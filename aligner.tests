@@ -1,0 +1,52 @@
+// Two depots feed a counter, which feeds a ledger.
+const depots: List<Stage> = [
+  Stage { name: "north", inputs: [] },
+  Stage { name: "south", inputs: [] },
+  Stage { name: "count", inputs: ["north", "south"] },
+  Stage { name: "ledger", inputs: ["count"] },
+]
+
+const from_north = Input { stage: "count", from: "north" }
+const from_south = Input { stage: "count", from: "south" }
+const from_count = Input { stage: "ledger", from: "count" }
+
+fn fresh() -> Aligner { Aligner(depots) }
+
+// Returns an aligner whose first checkpoint has just begun.
+fn begun() -> Aligner {
+  var aligner = fresh()
+  _ = aligner.report(:begin)
+  aligner
+}
+
+test "a checkpoint begins at the sources, and only one is under way at a time" {
+  var aligner = fresh()
+  expect aligner.report(:begin) == [:save("north", 1), :save("south", 1)]
+  expect aligner.report(:begin) fails :busy(1)
+}
+
+test "an early marker pauses its input until the stage has been told to save" {
+  var aligner = begun()
+  (early, late) = each((from_north, from_south), (from_south, from_north))
+  expect aligner.report(:marker_arrived(early, 1)) == [:pause(early)]
+  expect aligner.report(:marker_arrived(late, 1)) == [:save("count", 1), :resume(early)]
+  expect aligner.report(:marker_arrived(from_count, 1)) == [:save("ledger", 1)]
+}
+
+test "a marker that's reported twice counts once" {
+  var aligner = begun()
+  for input in [from_north, from_south] {
+    _ = aligner.report(:marker_arrived(input, 1))
+    expect aligner.report(:marker_arrived(input, 1)) == []
+  }
+}
+
+test "a marker that nobody was told to send is refused" {
+  var aligner = begun()
+  expect aligner.report(:marker_arrived(from_north, 0)) fails :not_begun(0)
+  expect aligner.report(:marker_arrived(from_north, 2)) fails :not_begun(2)
+  expect aligner.report(:marker_arrived(from_count, 1)) fails :not_told_to_save("count", 1)
+
+  shortcut = Input { stage: "ledger", from: "north" }
+  expect aligner.report(:marker_arrived(shortcut, 1)) fails :unknown_input(_)
+}

@@ -1,0 +1,58 @@
+// One checkpoint on its way through the pipeline.
+
+import ./protocol { Action, Checkpoint }
+import ./topology { Input, Topology }
+
+// Lines up the markers at one stage. The stage is told to save as soon as nobody is awaited.
+type Gate {
+  // The senders whose marker is still to come.
+  awaited: Set<Text>,
+  paused: List<Input> = [],
+}
+
+pub type Round { pub readonly checkpoint: Checkpoint, gates: Map<Text, Gate> }
+
+pub fn Round.new(checkpoint: Checkpoint, topology: Topology) -> Round {
+  var gates = Map<Text, Gate>()
+  for stage, senders in topology.senders { gates[stage] = Gate { awaited: senders } }
+  Round { checkpoint, gates }
+}
+
+// Tells the stages that have no marker to wait for to save.
+pub fn Round.first_saves(self) -> List<Action> {
+  var actions = List<Action>()
+  for stage, gate in @gates {
+    if gate.awaited.is_empty() { actions.push(:save(stage, @checkpoint)) }
+  }
+
+  actions
+}
+
+pub fn Round.awaits(self, input: Input) -> Bool {
+  @gates.get(input.stage) is some(gate) and gate.awaited.has(input.from)
+}
+
+// Whether the stage has been told to save.
+pub fn Round.is_aligned(self, stage: Str) -> Bool {
+  @gates.get(stage) is some(gate) and gate.awaited.is_empty()
+}
+
+// Pauses the input, unless its marker is the last one that its stage awaits, or a repeat.
+pub fn Round.add_marker(edit self, input: Input) -> List<Action> {
+  if not @awaits(input) { return [] }
+
+  edit gate = @gates[input.stage]
+  gate.awaited.swap_remove(input.from)
+  if gate.awaited.is_empty() { return gate.open(input.stage, @checkpoint) }
+
+  gate.paused.push(input)
+  [:pause(input)]
+}
+
+// The save comes first, or the snapshot could include records from behind a marker.
+fn Gate.open(edit self, stage: Str, checkpoint: Checkpoint) -> List<Action> {
+  var actions: List<Action> = [:save(stage, checkpoint)]
+  for input in @paused { actions.push(:resume(input)) }
+  @paused.clear()
+  actions
+}

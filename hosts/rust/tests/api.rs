@@ -1,0 +1,46 @@
+//! Calls the library directly, as a pipeline's own code would.
+
+use stet_aligner::stet::Error;
+use stet_aligner::{Action, Aligner, Event, Input, Refusal, Stage};
+
+fn stage(name: &str, inputs: &[&str]) -> Stage {
+    Stage { name: name.into(), inputs: inputs.iter().map(|&from| from.into()).collect() }
+}
+
+fn input(stage: &str, from: &str) -> Input {
+    Input { stage: stage.into(), from: from.into() }
+}
+
+fn marker(stage: &str, from: &str, checkpoint: u64) -> Event {
+    Event::MarkerArrived { input: input(stage, from), checkpoint }
+}
+
+fn depots() -> [Stage; 3] {
+    [stage("north", &[]), stage("south", &[]), stage("count", &["north", "south"])]
+}
+
+/// Returns an aligner whose first checkpoint has just begun.
+fn begun(stages: &[Stage]) -> Aligner {
+    let mut aligner = Aligner::new(stages).unwrap();
+    aligner.report(&Event::Begin).unwrap();
+    aligner
+}
+
+#[test]
+fn an_early_marker_pauses_its_input() {
+    let mut aligner = begun(&depots());
+    let north = input("count", "north");
+    let save = Action::Save { stage: "count".into(), checkpoint: 1 };
+
+    let actions = aligner.report(&marker("count", "north", 1)).unwrap();
+    assert_eq!(actions, [Action::Pause(north.clone())]);
+    let actions = aligner.report(&marker("count", "south", 1)).unwrap();
+    assert_eq!(actions, [save, Action::Resume(north)]);
+}
+
+#[test]
+fn a_refusal_has_a_case_and_a_message() {
+    let error = begun(&depots()).report(&marker("count", "north", 2)).unwrap_err();
+    assert!(matches!(error, Error::Failed(Refusal::NotBegun(2))));
+    assert_eq!(error.to_string(), "checkpoint 2 hasn't begun");
+}

@@ -2,18 +2,17 @@
 // restart has one consistent place to resume. The pipeline reports each `Event`, and carries out
 // the `Action`s that come back. It keeps the records, the threads, the storage and the clock.
 
+import ./manifest { Position }
 import ./protocol { Action, Checkpoint, Event, Refusal }
 import ./round { Round }
 import ./topology { BadPipeline, Input, Stage, Topology }
 
-type Phase = idle | running(Round)
-
 // The checkpoints of one run of a pipeline.
 pub type Aligner {
   topology: Topology,
-  // The highest checkpoint number so far, which is that of any checkpoint that's under way.
   last_begun: Checkpoint = 0,
-  phase: Phase = :idle,
+  // The checkpoint that's under way.
+  round: Round? = none,
 }
 
 export fn Aligner.new(stages: [Stage]) -> Aligner fails BadPipeline {
@@ -26,16 +25,18 @@ export fn Aligner.report(edit self, event: Event) -> List<Action> fails Refusal 
   match event {
     :begin => @begin()
     :marker_arrived(input, checkpoint) => @marker_arrived(input, checkpoint)
+    :saved(stage, checkpoint, positions) => @saved(stage, checkpoint, positions)
+    :manifest_stored(checkpoint) => @manifest_stored(checkpoint)
   }
 }
 
 fn Aligner.begin(edit self) -> List<Action> fails Refusal {
-  if @phase is not :idle { fail :busy(@last_begun) }
+  if @round is some(running) { fail :busy(running.checkpoint) }
   @last_begun = @last_begun.checked_add(1) else fail :out_of_numbers
 
   round = Round(@last_begun, @topology)
   actions = round.first_saves()
-  @phase = :running(round)
+  @round = round
   actions
 }
 
@@ -44,13 +45,39 @@ fn Aligner.marker_arrived(edit self, input: Input, checkpoint: Checkpoint) -> Li
   if not @topology.is_live(input) { fail :unknown_input(input) }
   @check_begun(checkpoint)
 
-  if edit @phase is :running(round) and round.checkpoint == checkpoint {
-    // A stage that passes a marker on early would put it ahead of records that its snapshot covers.
-    if not round.is_aligned(input.from) { fail :not_told_to_save(input.from, checkpoint) }
+  if edit @round is some(round) and round.checkpoint == checkpoint {
     return round.add_marker(input)
   }
 
   []
+}
+
+fn Aligner.saved(
+  edit self,
+  stage: Str,
+  checkpoint: Checkpoint,
+  positions: [Position],
+) -> List<Action> fails Refusal {
+  if not @topology.has_stage(stage) { fail :unknown_stage(stage) }
+  @check_begun(checkpoint)
+
+  if edit @round is some(round) and round.checkpoint == checkpoint {
+    return round.add_snapshot(stage, positions)
+  }
+
+  []
+}
+
+// Output waits for the manifest, since without it a restart would produce that output again.
+fn Aligner.manifest_stored(edit self, checkpoint: Checkpoint) -> List<Action> fails Refusal {
+  if not @is_storing(checkpoint) { fail :no_manifest(checkpoint) }
+
+  @round = none
+  [:commit(checkpoint)]
+}
+
+fn Aligner.is_storing(self, checkpoint: Checkpoint) -> Bool {
+  @round is some(round) and round.checkpoint == checkpoint and round.is_fully_saved()
 }
 
 fn Aligner.check_begun(self, checkpoint: Checkpoint) fails Refusal {

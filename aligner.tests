@@ -1,3 +1,5 @@
+import ./manifest { Manifest }
+
 // Two depots feed a counter, which feeds a ledger.
 const depots: List<Stage> = [
   Stage { name: "north", inputs: [] },
@@ -17,6 +19,19 @@ fn begun() -> Aligner {
   var aligner = fresh()
   _ = aligner.report(:begin)
   aligner
+}
+
+fn scans(offset: u64) -> List<Position> { [Position { partition: "scans", offset }] }
+
+fn Aligner.deliver_markers(edit self, checkpoint: Checkpoint) {
+  for input in [from_north, from_south, from_count] {
+    _ = @report(:marker_arrived(input, checkpoint))
+  }
+}
+
+fn Aligner.save_everywhere(edit self, checkpoint: Checkpoint) {
+  @deliver_markers(checkpoint)
+  for stage in depots { _ = @report(:saved(stage.name, checkpoint, [])) }
 }
 
 test "a checkpoint begins at the sources, and only one is under way at a time" {
@@ -49,4 +64,38 @@ test "a marker that nobody was told to send is refused" {
 
   shortcut = Input { stage: "ledger", from: "north" }
   expect aligner.report(:marker_arrived(shortcut, 1)) fails :unknown_input(_)
+}
+
+test "output is committed once every stage has saved and the manifest is stored" {
+  var aligner = begun()
+  aligner.deliver_markers(1)
+  expect aligner.report(:saved("ledger", 1, [])) == []
+  expect aligner.report(:saved("north", 1, scans(40))) == []
+  expect aligner.report(:saved("count", 1, [])) == []
+  expect aligner.report(:manifest_stored(1)) fails :no_manifest(1)
+
+  positions: Map<Text, List<Position>> =
+    Map.of_pairs([("north", scans(40)), ("south", scans(7)), ("count", []), ("ledger", [])])
+  manifest = Manifest { checkpoint: 1, positions }
+  expect aligner.report(:saved("south", 1, scans(7))) == [:store_manifest(manifest)]
+  expect aligner.report(:begin) fails :busy(1)
+
+  expect aligner.report(:manifest_stored(2)) fails :no_manifest(2)
+  expect aligner.report(:manifest_stored(1)) == [:commit(1)]
+  expect aligner.report(:begin) == [:save("north", 2), :save("south", 2)]
+}
+
+test "a snapshot that nobody asked for is refused" {
+  var aligner = begun()
+  _ = aligner.report(:marker_arrived(from_north, 1))
+  expect aligner.report(:saved("count", 1, [])) fails :not_told_to_save("count", 1)
+  expect aligner.report(:saved("north", 2, [])) fails :not_begun(2)
+  expect aligner.report(:saved("west", 1, [])) fails :unknown_stage("west")
+}
+
+test "a snapshot may be reported again, but not with other positions" {
+  var aligner = begun()
+  aligner.save_everywhere(1)
+  expect aligner.report(:saved("north", 1, [])) == []
+  expect aligner.report(:saved("north", 1, scans(41))) fails :already_saved("north", 1)
 }

@@ -1,5 +1,6 @@
 // What a pipeline reports to the aligner, and what it's told to do in return.
 
+import ./manifest { Manifest, Position }
 import ./topology { Input }
 
 // The number of a checkpoint, which its markers carry.
@@ -10,6 +11,11 @@ pub type Event =
   | begin
   // A stage has read a marker. It must get the answer before it reads that input again.
   | marker_arrived(input: Input, checkpoint: Checkpoint)
+  // A stage's snapshot is durable, with all the output that the stage hadn't yet committed. A
+  // source gives the positions at which it sent the marker.
+  | saved(stage: Text, checkpoint: Checkpoint, positions: List<Position>)
+  // The manifest is durable, which makes its checkpoint complete.
+  | manifest_stored(Checkpoint)
 
 pub type Action =
   // Stop reading this input. What follows its marker belongs to the next checkpoint.
@@ -18,25 +24,37 @@ pub type Action =
   | resume(Input)
   // Before the stage handles another record, capture its state and send the marker to its outputs.
   | save(stage: Text, checkpoint: Checkpoint)
+  // Store this atomically where a restart will find it, and keep trying until that works.
+  | store_manifest(Manifest)
+  // Release all output that came before this checkpoint's marker and hasn't been released yet.
+  | commit(Checkpoint)
 
 // Why an event was refused. A refused event changes nothing.
 pub type Refusal =
   // This checkpoint is still under way, so another can't begin.
   | busy(Checkpoint)
   | out_of_numbers
+  | unknown_stage(Text)
   | unknown_input(Input)
   | not_begun(Checkpoint)
   // This stage acted on a checkpoint before it was told to save.
   | not_told_to_save(stage: Text, checkpoint: Checkpoint)
+  // The event contradicts this stage's earlier report that it had saved.
+  | already_saved(stage: Text, checkpoint: Checkpoint)
+  // Some stage hasn't saved this checkpoint, so it has no manifest to store.
+  | no_manifest(Checkpoint)
 
 pub Refusal is Shown {
   fn text(self) -> Text {
     match self {
       :busy(checkpoint) => "checkpoint {checkpoint} is still under way"
       :out_of_numbers => "the last checkpoint number has been used"
+      :unknown_stage(stage) => "{stage} isn't a stage"
       :unknown_input(input) => "{input} isn't in the pipeline"
       :not_begun(checkpoint) => "checkpoint {checkpoint} hasn't begun"
       :not_told_to_save(stage, checkpoint) => "{stage} wasn't told to save checkpoint {checkpoint}"
+      :already_saved(stage, checkpoint) => "{stage} has already saved checkpoint {checkpoint}"
+      :no_manifest(checkpoint) => "checkpoint {checkpoint} has no manifest to store"
     }
   }
 }

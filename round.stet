@@ -1,6 +1,7 @@
 // One checkpoint on its way through the pipeline.
 
-import ./protocol { Action, Checkpoint }
+import ./manifest { Manifest, Position }
+import ./protocol { Action, Checkpoint, Refusal }
 import ./topology { Input, Topology }
 
 // Lines up the markers at one stage. The stage is told to save as soon as nobody is awaited.
@@ -10,12 +11,17 @@ type Gate {
   paused: List<Input> = [],
 }
 
-pub type Round { pub readonly checkpoint: Checkpoint, gates: Map<Text, Gate> }
+pub type Round {
+  pub readonly checkpoint: Checkpoint,
+  gates: Map<Text, Gate>,
+  unsaved: Set<Text>,
+  saved: Map<Text, List<Position>> = Map(),
+}
 
 pub fn Round.new(checkpoint: Checkpoint, topology: Topology) -> Round {
   var gates = Map<Text, Gate>()
   for stage, senders in topology.senders { gates[stage] = Gate { awaited: senders } }
-  Round { checkpoint, gates }
+  Round { checkpoint, gates, unsaved: Set.of(topology.senders.keys()) }
 }
 
 // Tells the stages that have no marker to wait for to save.
@@ -37,8 +43,12 @@ pub fn Round.is_aligned(self, stage: Str) -> Bool {
   @gates.get(stage) is some(gate) and gate.awaited.is_empty()
 }
 
+pub fn Round.is_fully_saved(self) -> Bool { @unsaved.is_empty() }
+
 // Pauses the input, unless its marker is the last one that its stage awaits, or a repeat.
-pub fn Round.add_marker(edit self, input: Input) -> List<Action> {
+pub fn Round.add_marker(edit self, input: Input) -> List<Action> fails Refusal {
+  // A stage that passes a marker on early would put it ahead of records that its snapshot covers.
+  if not @is_aligned(input.from) { fail :not_told_to_save(input.from, @checkpoint) }
   if not @awaits(input) { return [] }
 
   edit gate = @gates[input.stage]
@@ -47,6 +57,21 @@ pub fn Round.add_marker(edit self, input: Input) -> List<Action> {
 
   gate.paused.push(input)
   [:pause(input)]
+}
+
+// Asks for the manifest to be stored, if this is the last stage to save.
+pub fn Round.add_snapshot(edit self, stage: Str, positions: [Position]) -> List<Action>
+    fails Refusal {
+  if not @is_aligned(stage) { fail :not_told_to_save(stage, @checkpoint) }
+  if @saved.get(stage) is some(earlier) {
+    if earlier != positions { fail :already_saved(stage, @checkpoint) }
+    return []
+  }
+
+  @unsaved.swap_remove(stage)
+  @saved[stage] = positions
+  if not @is_fully_saved() { return [] }
+  [:store_manifest(Manifest { checkpoint: @checkpoint, positions: @saved })]
 }
 
 // The save comes first, or the snapshot could include records from behind a marker.

@@ -4,20 +4,29 @@
 
 import ./manifest { Position }
 import ./protocol { Action, Checkpoint, Event, Refusal }
+import ./retention { KeepCount, Retention }
 import ./round { Round }
 import ./topology { BadPipeline, Input, Stage, Topology }
+
+pub data Settings {
+  // How many complete checkpoints stay in storage. A restart only ever uses the latest.
+  keep: KeepCount = 1,
+}
 
 // The checkpoints of one run of a pipeline.
 pub type Aligner {
   topology: Topology,
+  retention: Retention,
   last_begun: Checkpoint = 0,
   // The checkpoint that's under way.
   round: Round? = none,
 }
 
-export fn Aligner.new(stages: [Stage]) -> Aligner fails BadPipeline {
-  Aligner { topology: Topology(stages) }
+export fn Aligner.new(stages: [Stage], settings: Settings) -> Aligner fails BadPipeline {
+  Aligner { topology: Topology(stages), retention: Retention(settings.keep) }
 }
+
+export fn Aligner.latest_complete(self) -> Checkpoint? { @retention.kept.last() }
 
 // Takes in an event, and returns what the pipeline has to do. Each stage must get its actions in
 // the order that they're returned, even across calls.
@@ -70,10 +79,11 @@ fn Aligner.saved(
 
 // Output waits for the manifest, since without it a restart would produce that output again.
 fn Aligner.manifest_stored(edit self, checkpoint: Checkpoint) -> List<Action> fails Refusal {
+  if @retention.kept.has(checkpoint) { return [] }
   if not @is_storing(checkpoint) { fail :no_manifest(checkpoint) }
 
   @round = none
-  [:commit(checkpoint)]
+  [:commit(checkpoint)] + @retention.add(checkpoint)
 }
 
 fn Aligner.is_storing(self, checkpoint: Checkpoint) -> Bool {

@@ -12,7 +12,7 @@ const from_north = Input { stage: "count", from: "north" }
 const from_south = Input { stage: "count", from: "south" }
 const from_count = Input { stage: "ledger", from: "count" }
 
-fn fresh() -> Aligner { Aligner(depots) }
+fn fresh(keep: KeepCount = 1) -> Aligner { Aligner(depots, Settings { keep }) }
 
 // Returns an aligner whose first checkpoint has just begun.
 fn begun() -> Aligner {
@@ -32,6 +32,13 @@ fn Aligner.deliver_markers(edit self, checkpoint: Checkpoint) {
 fn Aligner.save_everywhere(edit self, checkpoint: Checkpoint) {
   @deliver_markers(checkpoint)
   for stage in depots { _ = @report(:saved(stage.name, checkpoint, [])) }
+}
+
+// Takes a whole checkpoint, and returns the actions that follow its completion.
+fn Aligner.complete(edit self, checkpoint: Checkpoint) -> List<Action> {
+  _ = @report(:begin)
+  @save_everywhere(checkpoint)
+  @report(:manifest_stored(checkpoint))
 }
 
 test "a checkpoint begins at the sources, and only one is under way at a time" {
@@ -98,4 +105,22 @@ test "a snapshot may be reported again, but not with other positions" {
   aligner.save_everywhere(1)
   expect aligner.report(:saved("north", 1, [])) == []
   expect aligner.report(:saved("north", 1, scans(41))) fails :already_saved("north", 1)
+}
+
+test "a complete checkpoint is deleted only when enough later ones are complete" {
+  var aligner = fresh(keep: 2)
+  expect aligner.latest_complete() is none
+  expect aligner.complete(1) == [:commit(1)]
+  expect aligner.complete(2) == [:commit(2)]
+  expect aligner.complete(3) == [:commit(3), :delete(1)]
+  expect aligner.complete(4) == [:commit(4), :delete(2)]
+  expect aligner.latest_complete() == 4
+}
+
+test "repeated reports about a complete checkpoint do nothing" {
+  var aligner = fresh()
+  _ = aligner.complete(1)
+  expect aligner.report(:manifest_stored(1)) == []
+  expect aligner.report(:saved("north", 1, [])) == []
+  expect aligner.report(:marker_arrived(from_north, 1)) == []
 }

@@ -28,6 +28,8 @@ pub type Action =
   | store_manifest(Manifest)
   // Release all output that came before this checkpoint's marker and hasn't been released yet.
   | commit(Checkpoint)
+  // Remove whatever is stored for this checkpoint: first any manifest, and then its snapshots.
+  | delete(Checkpoint)
 
 // Why an event was refused. A refused event changes nothing.
 pub type Refusal =

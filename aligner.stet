@@ -8,7 +8,11 @@ import ./retention { KeepCount, Retention }
 import ./round { Round }
 import ./topology { BadPipeline, Input, Stage, Topology }
 
+pub type Timeout = Duration where it > 0s, "has to be positive"
+
 pub data Settings {
+  // How long the stages have to save a checkpoint before it's abandoned.
+  timeout: Timeout,
   // How many complete checkpoints stay in storage. A restart only ever uses the latest.
   keep: KeepCount = 1,
 }
@@ -16,6 +20,7 @@ pub data Settings {
 // The checkpoints of one run of a pipeline.
 pub type Aligner {
   topology: Topology,
+  timeout: Timeout,
   retention: Retention,
   last_begun: Checkpoint = 0,
   // The checkpoint that's under way.
@@ -23,29 +28,50 @@ pub type Aligner {
 }
 
 export fn Aligner.new(stages: [Stage], settings: Settings) -> Aligner fails BadPipeline {
-  Aligner { topology: Topology(stages), retention: Retention(settings.keep) }
+  Aligner {
+    topology: Topology(stages),
+    timeout: settings.timeout,
+    retention: Retention(settings.keep),
+  }
 }
 
 export fn Aligner.latest_complete(self) -> Checkpoint? { @retention.kept.last() }
+
+// Returns the time from which a `tick` would abandon the checkpoint that's under way. There's none
+// once its manifest has been handed out, since a restart might find that and need its snapshots.
+export fn Aligner.deadline(self) -> Duration? {
+  if @round is some(round) and not round.is_fully_saved() { round.deadline } else { none }
+}
 
 // Takes in an event, and returns what the pipeline has to do. Each stage must get its actions in
 // the order that they're returned, even across calls.
 export fn Aligner.report(edit self, event: Event) -> List<Action> fails Refusal {
   match event {
-    :begin => @begin()
+    :begin(now) => @begin(now)
+    :tick(now) => @tick(now)
     :marker_arrived(input, checkpoint) => @marker_arrived(input, checkpoint)
     :saved(stage, checkpoint, positions) => @saved(stage, checkpoint, positions)
+    :save_failed(stage, checkpoint) => @save_failed(stage, checkpoint)
     :manifest_stored(checkpoint) => @manifest_stored(checkpoint)
   }
 }
 
-fn Aligner.begin(edit self) -> List<Action> fails Refusal {
+fn Aligner.begin(edit self, now: Duration) -> List<Action> fails Refusal {
   if @round is some(running) { fail :busy(running.checkpoint) }
   @last_begun = @last_begun.checked_add(1) else fail :out_of_numbers
 
-  round = Round(@last_begun, @topology)
+  round = Round(@last_begun, now + @timeout, @topology)
   actions = round.first_saves()
   @round = round
+  actions
+}
+
+fn Aligner.tick(edit self, now: Duration) -> List<Action> {
+  round = @round else return []
+  if round.is_fully_saved() or now < round.deadline { return [] }
+
+  actions = round.abandonment(:timed_out(round.unsaved.keys().sorted()))
+  @round = none
   actions
 }
 
@@ -74,7 +100,25 @@ fn Aligner.saved(
     return round.add_snapshot(stage, positions)
   }
 
-  []
+  // A slow snapshot can land after the rest of its checkpoint was deleted.
+  if @retention.kept.has(checkpoint) { [] } else { [:delete(checkpoint)] }
+}
+
+fn Aligner.save_failed(edit self, stage: Str, checkpoint: Checkpoint) -> List<Action>
+    fails Refusal {
+  if not @topology.has_stage(stage) { fail :unknown_stage(stage) }
+  @check_begun(checkpoint)
+  if @is_storing(checkpoint) or @retention.kept.has(checkpoint) {
+    fail :already_saved(stage, checkpoint)
+  }
+
+  if @round is some(round) and round.checkpoint == checkpoint {
+    actions = round.abandonment(:save_failed(stage))
+    @round = none
+    return actions
+  }
+
+  [:delete(checkpoint)]  // The stage may have left part of a snapshot.
 }
 
 // Output waits for the manifest, since without it a restart would produce that output again.

@@ -12,12 +12,12 @@ const from_north = Input { stage: "count", from: "north" }
 const from_south = Input { stage: "count", from: "south" }
 const from_count = Input { stage: "ledger", from: "count" }
 
-fn fresh(keep: KeepCount = 1) -> Aligner { Aligner(depots, Settings { keep }) }
+fn fresh(keep: KeepCount = 1) -> Aligner { Aligner(depots, Settings { timeout: 10s, keep }) }
 
 // Returns an aligner whose first checkpoint has just begun.
 fn begun() -> Aligner {
   var aligner = fresh()
-  _ = aligner.report(:begin)
+  _ = aligner.report(:begin(0s))
   aligner
 }
 
@@ -36,15 +36,15 @@ fn Aligner.save_everywhere(edit self, checkpoint: Checkpoint) {
 
 // Takes a whole checkpoint, and returns the actions that follow its completion.
 fn Aligner.complete(edit self, checkpoint: Checkpoint) -> List<Action> {
-  _ = @report(:begin)
+  _ = @report(:begin(0s))
   @save_everywhere(checkpoint)
   @report(:manifest_stored(checkpoint))
 }
 
 test "a checkpoint begins at the sources, and only one is under way at a time" {
   var aligner = fresh()
-  expect aligner.report(:begin) == [:save("north", 1), :save("south", 1)]
-  expect aligner.report(:begin) fails :busy(1)
+  expect aligner.report(:begin(0s)) == [:save("north", 1), :save("south", 1)]
+  expect aligner.report(:begin(0s)) fails :busy(1)
 }
 
 test "an early marker pauses its input until the stage has been told to save" {
@@ -85,11 +85,11 @@ test "output is committed once every stage has saved and the manifest is stored"
     Map.of_pairs([("north", scans(40)), ("south", scans(7)), ("count", []), ("ledger", [])])
   manifest = Manifest { checkpoint: 1, positions }
   expect aligner.report(:saved("south", 1, scans(7))) == [:store_manifest(manifest)]
-  expect aligner.report(:begin) fails :busy(1)
+  expect aligner.report(:begin(0s)) fails :busy(1)
 
   expect aligner.report(:manifest_stored(2)) fails :no_manifest(2)
   expect aligner.report(:manifest_stored(1)) == [:commit(1)]
-  expect aligner.report(:begin) == [:save("north", 2), :save("south", 2)]
+  expect aligner.report(:begin(0s)) == [:save("north", 2), :save("south", 2)]
 }
 
 test "a snapshot that nobody asked for is refused" {
@@ -123,4 +123,55 @@ test "repeated reports about a complete checkpoint do nothing" {
   expect aligner.report(:manifest_stored(1)) == []
   expect aligner.report(:saved("north", 1, [])) == []
   expect aligner.report(:marker_arrived(from_north, 1)) == []
+}
+
+test "a slow checkpoint is abandoned at its deadline, and its paused inputs resume" {
+  var aligner = fresh()
+  _ = aligner.report(:begin(5s))
+  _ = aligner.report(:saved("north", 1, []))
+  _ = aligner.report(:marker_arrived(from_north, 1))
+  expect aligner.deadline() == 15s
+  for now in [-1h, 15s - 1us] { expect aligner.report(:tick(now)) == [] }
+
+  expect aligner.report(:tick(15s))
+    == [:abandoned(1, :timed_out(["count", "ledger", "south"])), :resume(from_north), :delete(1)]
+  expect aligner.deadline() is none
+  expect aligner.report(:tick(16s)) == []
+}
+
+test "a failed save abandons the checkpoint, and the one before it stays" {
+  var aligner = fresh()
+  _ = aligner.complete(1)
+  _ = aligner.report(:begin(0s))
+  _ = aligner.report(:saved("north", 2, []))
+  _ = aligner.report(:marker_arrived(from_north, 2))
+
+  stage = each("north", "south", "ledger")
+  expect aligner.report(:save_failed(stage, 2))
+    == [:abandoned(2, :save_failed(stage)), :resume(from_north), :delete(2)]
+  expect aligner.latest_complete() == 1
+  expect aligner.complete(3) == [:commit(3), :delete(1)]
+}
+
+test "what's left of an abandoned checkpoint doesn't disturb the next" {
+  var aligner = begun()
+  _ = aligner.report(:tick(10s))
+  _ = aligner.report(:begin(10s))
+  _ = aligner.report(:marker_arrived(from_north, 2))
+
+  expect aligner.report(:marker_arrived(from_south, 1)) == []
+  expect aligner.report(:saved("south", 1, [])) == [:delete(1)]
+  expect aligner.report(:save_failed("north", 1)) == [:delete(1)]
+  expect aligner.report(:manifest_stored(1)) fails :no_manifest(1)
+  expect aligner.report(:marker_arrived(from_south, 2)) == [:save("count", 2), :resume(from_north)]
+}
+
+test "a checkpoint can't be abandoned once its manifest may be in storage" {
+  var aligner = begun()
+  aligner.save_everywhere(1)
+  expect aligner.deadline() is none
+  expect aligner.report(:tick(24h)) == []
+  expect aligner.report(:save_failed("count", 1)) fails :already_saved("count", 1)
+  expect aligner.report(:manifest_stored(1)) == [:commit(1)]
+  expect aligner.report(:save_failed("count", 1)) fails :already_saved("count", 1)
 }

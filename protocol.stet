@@ -7,13 +7,17 @@ import ./topology { Input }
 pub type Checkpoint = u64
 
 pub type Event =
-  // The pipeline wants a new checkpoint.
-  | begin
+  // The pipeline wants a new checkpoint. `now` is the time since any fixed instant.
+  | begin(now: Duration)
+  // Time has passed. This is the only event that abandons a slow checkpoint.
+  | tick(now: Duration)
   // A stage has read a marker. It must get the answer before it reads that input again.
   | marker_arrived(input: Input, checkpoint: Checkpoint)
   // A stage's snapshot is durable, with all the output that the stage hadn't yet committed. A
   // source gives the positions at which it sent the marker.
   | saved(stage: Text, checkpoint: Checkpoint, positions: List<Position>)
+  // A stage couldn't save, or knows that it won't be able to.
+  | save_failed(stage: Text, checkpoint: Checkpoint)
   // The manifest is durable, which makes its checkpoint complete.
   | manifest_stored(Checkpoint)
 
@@ -28,8 +32,13 @@ pub type Action =
   | store_manifest(Manifest)
   // Release all output that came before this checkpoint's marker and hasn't been released yet.
   | commit(Checkpoint)
+  // This checkpoint will never complete. Keep holding its output, which a later commit releases.
+  | abandoned(checkpoint: Checkpoint, reason: Reason)
   // Remove whatever is stored for this checkpoint: first any manifest, and then its snapshots.
   | delete(Checkpoint)
+
+// Why a checkpoint was abandoned.
+pub type Reason = timed_out(unsaved_stages: List<Text>) | save_failed(stage: Text)
 
 // Why an event was refused. A refused event changes nothing.
 pub type Refusal =

@@ -1,7 +1,7 @@
 // One checkpoint on its way through the pipeline.
 
 import ./manifest { Manifest, Position }
-import ./protocol { Action, Checkpoint, Refusal }
+import ./protocol { Action, Checkpoint, Reason, Refusal }
 import ./topology { Input, Topology }
 
 // Lines up the markers at one stage. The stage is told to save as soon as nobody is awaited.
@@ -13,15 +13,16 @@ type Gate {
 
 pub type Round {
   pub readonly checkpoint: Checkpoint,
+  pub readonly deadline: Duration,
   gates: Map<Text, Gate>,
-  unsaved: Set<Text>,
+  pub readonly unsaved: Set<Text>,
   saved: Map<Text, List<Position>> = Map(),
 }
 
-pub fn Round.new(checkpoint: Checkpoint, topology: Topology) -> Round {
+pub fn Round.new(checkpoint: Checkpoint, deadline: Duration, topology: Topology) -> Round {
   var gates = Map<Text, Gate>()
   for stage, senders in topology.senders { gates[stage] = Gate { awaited: senders } }
-  Round { checkpoint, gates, unsaved: Set.of(topology.senders.keys()) }
+  Round { checkpoint, deadline, gates, unsaved: Set.of(topology.senders.keys()) }
 }
 
 // Tells the stages that have no marker to wait for to save.
@@ -74,10 +75,18 @@ pub fn Round.add_snapshot(edit self, stage: Str, positions: [Position]) -> List<
   [:store_manifest(Manifest { checkpoint: @checkpoint, positions: @saved })]
 }
 
+// Returns what the pipeline has to do if this checkpoint is given up.
+pub fn Round.abandonment(self, reason: Reason) -> List<Action> {
+  var actions: List<Action> = [:abandoned(@checkpoint, reason)]
+  for _, gate in @gates { actions += gate.resumes() }
+  actions + [:delete(@checkpoint)]
+}
+
 // The save comes first, or the snapshot could include records from behind a marker.
 fn Gate.open(edit self, stage: Str, checkpoint: Checkpoint) -> List<Action> {
-  var actions: List<Action> = [:save(stage, checkpoint)]
-  for input in @paused { actions.push(:resume(input)) }
+  actions = [Action.save(stage, checkpoint)] + @resumes()
   @paused.clear()
   actions
 }
+
+fn Gate.resumes(self) -> List<Action> { @paused.map(input => Action.resume(input)) }

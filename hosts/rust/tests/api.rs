@@ -1,9 +1,9 @@
 //! Calls the library directly, as a pipeline's own code would.
 
-use stet_aligner::stet::Error;
+use stet_aligner::stet::{Error, Micros};
 use stet_aligner::{Action, Aligner, Event, Input, Refusal, Settings, Stage};
 
-const SETTINGS: Settings = Settings { keep: 1 };
+const SETTINGS: Settings = Settings { timeout: Micros(10_000_000), keep: 1 };
 
 fn stage(name: &str, inputs: &[&str]) -> Stage {
     Stage { name: name.into(), inputs: inputs.iter().map(|&from| from.into()).collect() }
@@ -24,7 +24,7 @@ fn depots() -> [Stage; 3] {
 /// Returns an aligner whose first checkpoint has just begun.
 fn begun(stages: &[Stage]) -> Aligner {
     let mut aligner = Aligner::new(stages, &SETTINGS).unwrap();
-    aligner.report(&Event::Begin).unwrap();
+    aligner.report(&Event::Begin { now: Micros(0) }).unwrap();
     aligner
 }
 

@@ -50,6 +50,7 @@ export fn Aligner.report(edit self, event: Event) -> List<Action> fails Refusal 
     :begin(now) => @begin(now)
     :tick(now) => @tick(now)
     :marker_arrived(input, checkpoint) => @marker_arrived(input, checkpoint)
+    :input_ended(input) => @input_ended(input)
     :saved(stage, checkpoint, positions) => @saved(stage, checkpoint, positions)
     :save_failed(stage, checkpoint) => @save_failed(stage, checkpoint)
     :manifest_stored(checkpoint) => @manifest_stored(checkpoint)
@@ -77,6 +78,7 @@ fn Aligner.tick(edit self, now: Duration) -> List<Action> {
 
 fn Aligner.marker_arrived(edit self, input: Input, checkpoint: Checkpoint) -> List<Action>
     fails Refusal {
+  if @topology.ended.has(input) { fail :marker_after_end(input) }
   if not @topology.is_live(input) { fail :unknown_input(input) }
   @check_begun(checkpoint)
 
@@ -85,6 +87,14 @@ fn Aligner.marker_arrived(edit self, input: Input, checkpoint: Checkpoint) -> Li
   }
 
   []
+}
+
+fn Aligner.input_ended(edit self, input: Input) -> List<Action> fails Refusal {
+  if @topology.ended.has(input) { return [] }
+  if not @topology.is_live(input) { fail :unknown_input(input) }
+
+  @topology.end(input)
+  if edit @round is some(round) { round.excuse(input) } else { [] }
 }
 
 fn Aligner.saved(

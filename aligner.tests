@@ -175,3 +175,31 @@ test "a checkpoint can't be abandoned once its manifest may be in storage" {
   expect aligner.report(:manifest_stored(1)) == [:commit(1)]
   expect aligner.report(:save_failed("count", 1)) fails :already_saved("count", 1)
 }
+
+test "a stage saves when the last input that it awaits ends" {
+  var aligner = begun()
+  _ = aligner.report(:marker_arrived(from_north, 1))
+  expect aligner.report(:input_ended(from_south)) == [:save("count", 1), :resume(from_north)]
+  expect aligner.report(:input_ended(from_south)) == []
+}
+
+test "later checkpoints don't wait for an input that has ended" {
+  var aligner = fresh()
+  expect aligner.report(:input_ended(from_south)) == []
+  _ = aligner.report(:begin(0s))
+  expect aligner.report(:marker_arrived(from_south, 1)) fails :marker_after_end(_)
+  expect aligner.report(:marker_arrived(from_north, 1)) == [:save("count", 1)]
+}
+
+test "an input that ends while it's paused is still resumed" {
+  var aligner = begun()
+  _ = aligner.report(:marker_arrived(from_north, 1))
+  expect aligner.report(:input_ended(from_north)) == []
+  expect aligner.report(:marker_arrived(from_south, 1)) == [:save("count", 1), :resume(from_north)]
+}
+
+test "a finished pipeline can take a last checkpoint, to commit the rest of its output" {
+  var aligner = fresh()
+  for input in [from_north, from_south, from_count] { _ = aligner.report(:input_ended(input)) }
+  expect aligner.report(:begin(0s)) == depots.map(stage => Action.save(stage.name, 1))
+}

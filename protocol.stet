@@ -13,6 +13,8 @@ pub type Event =
   | tick(now: Duration)
   // A stage has read a marker. It must get the answer before it reads that input again.
   | marker_arrived(input: Input, checkpoint: Checkpoint)
+  // A stage has handled the last record of an input, and no marker will come on it again.
+  | input_ended(Input)
   // A stage's snapshot is durable, with all the output that the stage hadn't yet committed. A
   // source gives the positions at which it sent the marker.
   | saved(stage: Text, checkpoint: Checkpoint, positions: List<Position>)
@@ -26,7 +28,8 @@ pub type Action =
   | pause(Input)
   // Read this input again.
   | resume(Input)
-  // Before the stage handles another record, capture its state and send the marker to its outputs.
+  // Before the stage handles another record, capture its state and send the marker to each
+  // output that it hasn't ended. A stage that has finished its work still has to save.
   | save(stage: Text, checkpoint: Checkpoint)
   // Store this atomically where a restart will find it, and keep trying until that works.
   | store_manifest(Manifest)
@@ -47,6 +50,7 @@ pub type Refusal =
   | out_of_numbers
   | unknown_stage(Text)
   | unknown_input(Input)
+  | marker_after_end(Input)
   | not_begun(Checkpoint)
   // This stage acted on a checkpoint before it was told to save.
   | not_told_to_save(stage: Text, checkpoint: Checkpoint)
@@ -62,6 +66,7 @@ pub Refusal is Shown {
       :out_of_numbers => "the last checkpoint number has been used"
       :unknown_stage(stage) => "{stage} isn't a stage"
       :unknown_input(input) => "{input} isn't in the pipeline"
+      :marker_after_end(input) => "a marker arrived on {input}, which had ended"
       :not_begun(checkpoint) => "checkpoint {checkpoint} hasn't begun"
       :not_told_to_save(stage, checkpoint) => "{stage} wasn't told to save checkpoint {checkpoint}"
       :already_saved(stage, checkpoint) => "{stage} has already saved checkpoint {checkpoint}"

@@ -60,6 +60,15 @@ pub fn Round.add_marker(edit self, input: Input) -> List<Action> fails Refusal {
   [:pause(input)]
 }
 
+// Stops waiting for the marker of an input that has ended.
+pub fn Round.excuse(edit self, input: Input) -> List<Action> {
+  if not @awaits(input) { return [] }
+
+  edit gate = @gates[input.stage]
+  gate.awaited.swap_remove(input.from)
+  if gate.awaited.is_empty() { gate.open(input.stage, @checkpoint) } else { [] }
+}
+
 // Asks for the manifest to be stored, if this is the last stage to save.
 pub fn Round.add_snapshot(edit self, stage: Str, positions: [Position]) -> List<Action>
     fails Refusal {

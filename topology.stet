@@ -40,6 +40,7 @@ pub BadPipeline is Shown {
 pub type Topology {
   // For each stage, the stages that are still sending to it.
   pub readonly senders: Map<Text, Set<Text>>,
+  pub readonly ended: Set<Input> = Set(),
 }
 
 pub fn Topology.new(stages: [Stage]) -> Topology fails BadPipeline {
@@ -51,6 +52,13 @@ pub fn Topology.has_stage(self, name: Str) -> Bool { @senders.has(name) }
 
 pub fn Topology.is_live(self, input: Input) -> Bool {
   @senders.get(input.stage) is some(senders) and senders.has(input.from)
+}
+
+pub fn Topology.end(edit self, input: Input) {
+  proved require @is_live(input)
+
+  @senders[input.stage].swap_remove(input.from)
+  @ended.add(input)
 }
 
 fn check(stages: [Stage]) fails BadPipeline {

@@ -2,8 +2,9 @@
 // restart has one consistent place to resume. The pipeline reports each `Event`, and carries out
 // the `Action`s that come back. It keeps the records, the threads, the storage and the clock.
 
-import ./manifest { Position }
+import ./manifest { Manifest, Position }
 import ./protocol { Action, Checkpoint, Event, Refusal }
+import ./recovery { CannotResume, Stored }
 import ./retention { KeepCount, Retention }
 import ./round { Round }
 import ./topology { BadPipeline, Input, Stage, Topology }
@@ -22,17 +23,39 @@ pub type Aligner {
   topology: Topology,
   timeout: Timeout,
   retention: Retention,
-  last_begun: Checkpoint = 0,
+  last_begun: Checkpoint,
   // The checkpoint that's under way.
   round: Round? = none,
 }
 
-export fn Aligner.new(stages: [Stage], settings: Settings) -> Aligner fails BadPipeline {
-  Aligner {
-    topology: Topology(stages),
-    timeout: settings.timeout,
-    retention: Retention(settings.keep),
+pub data Start {
+  aligner: Aligner,
+  // Each stage loads its snapshot of this checkpoint, and goes on from its positions. If there's
+  // none, the pipeline starts from the beginning.
+  resume_from: Manifest?,
+  // A commit that the crash may have cut short, and deletions of what's no longer needed. Any
+  // uncommitted output from after `resume_from` has to be dropped, since it will be made again.
+  actions: List<Action>,
+}
+
+// Starts a run of a pipeline, either for the first time or after a crash. Any earlier run has to
+// have stopped before its storage is listed, and its streams have to be emptied.
+export fn start(stages: [Stage], settings: Settings, stored: Stored) -> Start
+    fails BadPipeline | CannotResume {
+  topology = Topology(stages)
+  resume_from = stored.resume_point(topology)
+  retention = Retention(settings.keep, stored.complete())
+  found = stored.all()
+
+  var actions = List<Action>()
+  if resume_from is some(manifest) { actions.push(:commit(manifest.checkpoint)) }
+  for checkpoint in found {
+    if not retention.kept.has(checkpoint) { actions.push(:delete(checkpoint)) }
   }
+
+  last_begun = found.last() else 0
+  aligner = Aligner { topology, timeout: settings.timeout, retention, last_begun }
+  Start { aligner, resume_from, actions }
 }
 
 export fn Aligner.latest_complete(self) -> Checkpoint? { @retention.kept.last() }

@@ -12,7 +12,9 @@ const from_north = Input { stage: "count", from: "north" }
 const from_south = Input { stage: "count", from: "south" }
 const from_count = Input { stage: "ledger", from: "count" }
 
-fn fresh(keep: KeepCount = 1) -> Aligner { Aligner(depots, Settings { timeout: 10s, keep }) }
+fn fresh(keep: KeepCount = 1) -> Aligner {
+  start(depots, Settings { timeout: 10s, keep }, Stored {}).aligner
+}
 
 // Returns an aligner whose first checkpoint has just begun.
 fn begun() -> Aligner {

@@ -7,10 +7,13 @@ pub type KeepCount = Size where it >= 1, "has to be at least 1"
 pub type Retention {
   limit: KeepCount,
   // The oldest comes first.
-  pub readonly kept: List<Checkpoint> = [],
+  pub readonly kept: List<Checkpoint>,
 }
 
-pub fn Retention.new(limit: KeepCount) -> Retention { Retention { limit } }
+// Keeps the latest of the complete checkpoints, which are given oldest first.
+pub fn Retention.new(limit: KeepCount, complete: [Checkpoint]) -> Retention {
+  Retention { limit, kept: complete.last_items(limit) }
+}
 
 // Adds the latest complete checkpoint, and deletes the oldest if there are now too many.
 pub fn Retention.add(edit self, checkpoint: Checkpoint) -> List<Action> {

@@ -1,7 +1,7 @@
 //! Calls the library directly, as a pipeline's own code would.
 
 use stet_aligner::stet::{Error, Micros};
-use stet_aligner::{Action, Aligner, Event, Input, Refusal, Settings, Stage};
+use stet_aligner::{start, Action, Aligner, Event, Input, Refusal, Settings, Stage, Stored};
 
 const SETTINGS: Settings = Settings { timeout: Micros(10_000_000), keep: 1 };
 
@@ -23,7 +23,7 @@ fn depots() -> [Stage; 3] {
 
 /// Returns an aligner whose first checkpoint has just begun.
 fn begun(stages: &[Stage]) -> Aligner {
-    let mut aligner = Aligner::new(stages, &SETTINGS).unwrap();
+    let mut aligner = start(stages, &SETTINGS, &Stored::default()).unwrap().aligner;
     aligner.report(&Event::Begin { now: Micros(0) }).unwrap();
     aligner
 }

@@ -1,0 +1,59 @@
+// Works out where a pipeline resumes, from what its storage holds.
+
+import ./manifest { Manifest }
+import ./protocol { Checkpoint }
+import ./topology { Topology }
+
+// What earlier runs left in storage, in any order. Both lists are empty on the first run.
+pub data Stored {
+  manifests: List<Manifest> = [],
+  // Each checkpoint of which anything is stored, such as a snapshot or a part of one.
+  checkpoints: List<Checkpoint> = [],
+}
+
+// Why the pipeline can't resume. Going back to an older checkpoint would repeat committed output.
+pub type CannotResume =
+  // The latest checkpoint has two manifests that differ.
+  | conflicting_manifests(Checkpoint)
+  // The latest checkpoint has no snapshot of this stage.
+  | stage_added(Text)
+  // The latest checkpoint has a snapshot of this stage, whose state and output would be lost.
+  | stage_removed(Text)
+
+pub CannotResume is Shown {
+  fn text(self) -> Text {
+    match self {
+      :conflicting_manifests(checkpoint) => "checkpoint {checkpoint} has two different manifests"
+      :stage_added(stage) => "{stage} is in the pipeline, but not in its latest checkpoint"
+      :stage_removed(stage) => "{stage} is in the latest checkpoint, but not in the pipeline"
+    }
+  }
+}
+
+// Returns the manifest of the latest complete checkpoint.
+pub fn Stored.resume_point(self, topology: Topology) -> Manifest? fails CannotResume {
+  latest = try @manifests.max_by(manifest => manifest.checkpoint)
+  if @manifests.any(other => other.checkpoint == latest.checkpoint and other != latest) {
+    fail :conflicting_manifests(latest.checkpoint)
+  }
+
+  for stage, _ in topology.senders {
+    if not latest.positions.has(stage) { fail :stage_added(stage) }
+  }
+
+  for stage, _ in latest.positions {
+    if not topology.has_stage(stage) { fail :stage_removed(stage) }
+  }
+
+  latest
+}
+
+// Returns the checkpoints that have a manifest, oldest first.
+pub fn Stored.complete(self) -> List<Checkpoint> {
+  ascending(@manifests.map(manifest => manifest.checkpoint))
+}
+
+// Returns every checkpoint in storage, oldest first.
+pub fn Stored.all(self) -> List<Checkpoint> { ascending(@checkpoints + @complete()) }
+
+fn ascending(checkpoints: [Checkpoint]) -> List<Checkpoint> { Set.of(checkpoints).keys().sorted() }

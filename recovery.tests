@@ -1,0 +1,58 @@
+import ./aligner { Settings, Start, start }
+import ./manifest { Position }
+import ./retention { KeepCount }
+import ./topology { Stage }
+
+const stages: List<Stage> = [
+  Stage { name: "scan", inputs: [] },
+  Stage { name: "count", inputs: ["scan"] },
+]
+
+fn manifest_of(checkpoint: Checkpoint, names: List<Text> = ["scan", "count"]) -> Manifest {
+  positions: List<Position> = [Position { partition: "scans", offset: checkpoint }]
+  Manifest { checkpoint, positions: Map.of(names, name => (name, positions)) }
+}
+
+fn restart(manifests: [Manifest], checkpoints: [Checkpoint] = [], keep: KeepCount = 1) -> Start {
+  start(stages, Settings { timeout: 10s, keep }, Stored { manifests, checkpoints })
+}
+
+test "a first run starts from the beginning" {
+  first = restart([])
+  expect first.resume_from is none and first.actions == []
+}
+
+test "a restart resumes from the latest manifest, commits it again and clears away the rest" {
+  manifests = [manifest_of(5), manifest_of(10), manifest_of(2), manifest_of(10)]
+  again = restart(manifests, [11, 2, 7, 10, 11], keep: 2)
+  expect again.resume_from == manifest_of(10)
+  expect again.actions == [:commit(10), :delete(2), :delete(7), :delete(11)]
+  expect again.aligner.latest_complete() == 10
+}
+
+test "snapshots with no manifest aren't a place to resume" {
+  again = restart([], [1, 2])
+  expect again.resume_from is none and again.actions == [:delete(1), :delete(2)]
+}
+
+test "a number that's in storage isn't used again" {
+  var again = each(restart([manifest_of(4)], [6]), restart([manifest_of(6)], [4]))
+  expect again.aligner.report(:begin(0s)) == [:save("scan", 7)]
+
+  again = restart([], [u64.max_value()])
+  expect again.aligner.report(:begin(0s)) fails :out_of_numbers
+}
+
+test "a restart never falls back past a manifest that doesn't fit" {
+  expect restart([manifest_of(1), manifest_of(2, ["scan"])]) fails :stage_added("count")
+  expect restart([manifest_of(2, ["scan", "count", "bill"])]) fails :stage_removed("bill")
+  expect restart([
+    manifest_of(2),
+    Manifest { ..manifest_of(1), checkpoint: 2 },
+  ]) fails :conflicting_manifests(2)
+}
+
+test "only the latest manifest has to fit, and its stages may be in any order" {
+  latest = manifest_of(2, ["count", "scan"])
+  expect restart([manifest_of(1, ["old"]), latest]).resume_from == latest
+}

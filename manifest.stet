@@ -1,5 +1,6 @@
 // The record of a checkpoint that every stage has saved.
 
+import json { Json }
 import ./protocol { Checkpoint }
 
 // Where a stage will go on reading something outside the pipeline, such as a log or a file.
@@ -9,4 +10,20 @@ pub data Manifest {
   checkpoint: Checkpoint,
   // Every stage, with the positions that it reported when it saved.
   positions: Map<Text, List<Position>>,
+}
+
+Manifest is Json { is_saved = true }
+
+pub data DamagedManifest { detail: Text }
+
+pub DamagedManifest is Shown {
+  fn text(self) -> Text { "the manifest is damaged: {@detail}" }
+}
+
+// Writes the manifest as JSON, for a pipeline that has no format of its own.
+export fn Manifest.encode(self) -> Text { json.encode(self) }
+
+// Reads what `encode` wrote. Don't skip a damaged manifest, since its output may be committed.
+export fn Manifest.decode(bytes: [u8]) -> Manifest fails DamagedManifest {
+  json.decode_strict<Manifest>(bytes) catch error { fail DamagedManifest { detail: "{error}" } }
 }

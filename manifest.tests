@@ -1,0 +1,27 @@
+const sample = `{"checkpoint":7,"positions":{"scan":[{"partition":"a","offset":18446744073709551615}],"count":[]}}`
+
+test "the stored form stays as it is" {
+  manifest = Manifest.decode(sample)
+  expect manifest.checkpoint == 7
+  expect manifest.positions["scan"] == [Position { partition: "a", offset: u64.max_value() }]
+  expect manifest.encode() == sample
+}
+
+test "a manifest reads back the same" (manifest: Manifest) {
+  expect Manifest.decode(manifest.encode()) == manifest
+}
+
+test "a manifest that was cut short is refused" {
+  expect Manifest.decode(sample[..each(0..sample.size)]) fails DamagedManifest { .. }
+}
+
+test "a manifest is refused if a position is missing, impossible or ambiguous" {
+  text = each(
+    `{"checkpoint":7}`,
+    `{"checkpoint":7,"positions":{"scan":null}}`,
+    `{"checkpoint":7,"positions":{"scan":[{"partition":"a"}]}}`,
+    `{"checkpoint":7,"positions":{"scan":[{"partition":"a","offset":-1}]}}`,
+    `{"checkpoint":7,"positions":{"scan":[{"partition":"a","offset":1}],"scan":[]}}`,
+  )
+  expect Manifest.decode(text) fails DamagedManifest { .. }
+}

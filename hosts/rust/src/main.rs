@@ -1,0 +1,146 @@
+//! A small pipeline. Two depots scan parcels, and a counter numbers them in FOLDER/ledger.txt.
+//! However often it's killed and run again, each parcel ends up there exactly once.
+
+mod hub;
+mod stages;
+mod storage;
+
+use hub::{Hub, COORDINATOR};
+use stages::{run_counter, run_depot, Tally, PARCELS_PER_DEPOT};
+use std::sync::mpsc::{channel, Receiver};
+use std::sync::{Mutex, MutexGuard};
+use std::time::{Duration, Instant};
+use std::{env, panic, process, thread};
+use stet_aligner::{start, stet::Error, Action, Event, Input, Refusal, Settings, Stage};
+use storage::Storage;
+
+type Result<T> = std::result::Result<T, Box<dyn std::error::Error>>;
+
+const DEPOTS: [&str; 2] = ["north", "south"];
+const COUNTER: &str = "count";
+const INTERVAL: Duration = Duration::from_millis(25);
+const TIMEOUT: Duration = Duration::from_secs(3);
+
+struct Pipeline {
+    hub: Mutex<Hub>,
+    storage: Mutex<Storage>,
+}
+
+fn main() {
+    // If any thread fails, the whole run has to stop. The next one resumes from storage.
+    panic::set_hook(Box::new(|panic| exit_on_error(Err(panic.to_string().into()))));
+
+    exit_on_error(match &env::args().collect::<Vec<_>>()[1..] {
+        [folder] => run(folder),
+        _ => Err("usage: parcels FOLDER".into()),
+    });
+}
+
+fn exit_on_error(result: Result<()>) {
+    if let Err(error) = result {
+        eprintln!("{error}");
+        process::exit(1);
+    }
+}
+
+fn run(folder: &str) -> Result<()> {
+    let mut stages = DEPOTS.map(|name| Stage { name: name.into(), inputs: vec![] }).to_vec();
+    stages.push(Stage { name: COUNTER.into(), inputs: DEPOTS.map(String::from).to_vec() });
+
+    let storage = Storage::open(folder.into())?;
+    let started = start(&stages, &Settings { timeout: TIMEOUT.into(), keep: 1 }, &storage.list()?)?;
+    let (mut tally, mut offsets) = (Tally::default(), [0; DEPOTS.len()]);
+    if let Some(manifest) = started.resume_from {
+        tally = Tally::decode(&storage.read(manifest.checkpoint, COUNTER)?)?;
+        offsets = DEPOTS.map(|name| manifest.positions[name][0].offset);
+        println!("resuming from checkpoint {}, at offsets {offsets:?}", manifest.checkpoint);
+    }
+
+    let pipeline = &Pipeline { hub: Hub::new(started.aligner).into(), storage: storage.into() };
+    for action in started.actions {
+        pipeline.carry_out(action)?;
+    }
+
+    let chores = pipeline.hub().mailbox(COORDINATOR);
+    let mut inputs = Vec::new();
+    thread::scope(|scope| {
+        for (name, offset) in DEPOTS.into_iter().zip(offsets) {
+            let (output, stream) = channel();
+            inputs.push((Input { stage: COUNTER.into(), from: name.into() }, stream));
+            let mailbox = pipeline.hub().mailbox(name);
+            scope.spawn(move || exit_on_error(run_depot(pipeline, name, offset, mailbox, output)));
+        }
+        let mailbox = pipeline.hub().mailbox(COUNTER);
+        scope.spawn(|| exit_on_error(run_counter(pipeline, tally, mailbox, &mut inputs)));
+
+        exit_on_error(pipeline.coordinate(&chores));
+        pipeline.hub().close();
+    });
+    Ok(())
+}
+
+impl Pipeline {
+    fn hub(&self) -> MutexGuard<'_, Hub> {
+        self.hub.lock().expect("a panic ends the process")
+    }
+
+    fn storage(&self) -> MutexGuard<'_, Storage> {
+        self.storage.lock().expect("a panic ends the process")
+    }
+
+    /// Takes checkpoints until one covers every parcel.
+    fn coordinate(&self, chores: &Receiver<Action>) -> Result<()> {
+        let clock = Instant::now();
+        let mut is_done = false;
+        while !is_done {
+            let now = clock.elapsed().into();
+            self.hub().report(Event::Tick { now })?;
+            match self.hub().report(Event::Begin { now }) {
+                Err(Error::Failed(Refusal::Busy(_))) => {}
+                other => other?,
+            }
+
+            thread::sleep(INTERVAL);
+            for action in chores.try_iter() {
+                if let Action::StoreManifest(manifest) = &action {
+                    let mut positions = manifest.positions.values().flatten();
+                    is_done = positions.all(|position| position.offset == PARCELS_PER_DEPOT);
+                }
+                self.carry_out(action)?;
+            }
+        }
+        Ok(())
+    }
+
+    fn carry_out(&self, action: Action) -> Result<()> {
+        match action {
+            Action::StoreManifest(manifest) => {
+                self.storage().write(manifest.checkpoint, "manifest", &manifest.encode()?)?;
+                self.hub().report(Event::ManifestStored(manifest.checkpoint))?;
+            }
+            Action::Commit(checkpoint) => {
+                let tally = Tally::decode(&self.storage().read(checkpoint, COUNTER)?)?;
+                self.storage().publish(tally.ledger_offset, &tally.held)?;
+                self.hub().deliver(COUNTER, action); // It can stop holding those lines.
+                println!("checkpoint {checkpoint}: {} parcels committed", tally.count);
+            }
+            Action::Delete(checkpoint) => self.storage().delete(checkpoint)?,
+            Action::Abandoned { checkpoint, reason } => {
+                println!("checkpoint {checkpoint}: abandoned, {reason:?}");
+            }
+            other => unreachable!("{other:?} is for a stage"),
+        }
+        Ok(())
+    }
+
+    fn save(&self, stage: String, checkpoint: u64, snapshot: &str) -> Result<()> {
+        let event = match self.storage().write(checkpoint, &stage, snapshot) {
+            Ok(()) => Event::Saved { stage, checkpoint, positions: vec![] },
+            Err(error) => {
+                eprintln!("{stage} couldn't save: {error}");
+                Event::SaveFailed { stage, checkpoint }
+            }
+        };
+        Ok(self.hub().report(event)?)
+    }
+}

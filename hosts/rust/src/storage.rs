@@ -1,0 +1,78 @@
+//! Keeps each checkpoint in a folder, and the committed output in ledger.txt.
+
+use crate::Result;
+use std::fs::{self, File};
+use std::io::{ErrorKind, Seek, SeekFrom, Write};
+use std::path::PathBuf;
+use stet_aligner::{Manifest, Stored};
+
+pub struct Storage {
+    root: PathBuf,
+}
+
+impl Storage {
+    pub fn open(root: PathBuf) -> Result<Storage> {
+        fs::create_dir_all(&root)?;
+        Ok(Storage { root })
+    }
+
+    pub fn list(&self) -> Result<Stored> {
+        let mut stored = Stored::default();
+        for entry in fs::read_dir(&self.root)? {
+            let Ok(checkpoint) = entry?.file_name().to_string_lossy().parse() else { continue };
+            stored.checkpoints.push(checkpoint);
+
+            // The last run may have crashed between renaming a manifest and syncing its folder.
+            File::open(self.folder(checkpoint))?.sync_all()?;
+            if self.folder(checkpoint).join("manifest").try_exists()? {
+                let text = self.read(checkpoint, "manifest")?;
+                stored.manifests.push(Manifest::decode(text.as_bytes())?);
+            }
+        }
+        Ok(stored)
+    }
+
+    pub fn read(&self, checkpoint: u64, name: &str) -> Result<String> {
+        Ok(fs::read_to_string(self.folder(checkpoint).join(name))?)
+    }
+
+    /// Writes a file durably. A crash leaves all of it or none.
+    pub fn write(&self, checkpoint: u64, name: &str, text: &str) -> Result<()> {
+        let folder = self.folder(checkpoint);
+        fs::create_dir_all(&folder)?;
+        let draft = folder.join(format!("{name}.draft"));
+        let mut file = File::create(&draft)?;
+        file.write_all(text.as_bytes())?;
+        file.sync_all()?;
+        fs::rename(draft, folder.join(name))?;
+        File::open(folder)?.sync_all()?;
+        Ok(File::open(&self.root)?.sync_all()?)
+    }
+
+    /// Writes at a fixed place in the ledger, so it's safe to repeat after a crash.
+    pub fn publish(&self, offset: u64, lines: &str) -> Result<()> {
+        let path = self.root.join("ledger.txt");
+        let mut ledger = File::options().create(true).write(true).truncate(false).open(path)?;
+        ledger.seek(SeekFrom::Start(offset))?;
+        ledger.write_all(lines.as_bytes())?;
+        ledger.sync_all()?;
+        Ok(File::open(&self.root)?.sync_all()?)
+    }
+
+    pub fn delete(&self, checkpoint: u64) -> Result<()> {
+        let folder = self.folder(checkpoint);
+        if_present(fs::remove_file(folder.join("manifest")))?;
+        if_present(fs::remove_dir_all(folder))
+    }
+
+    fn folder(&self, checkpoint: u64) -> PathBuf {
+        self.root.join(checkpoint.to_string())
+    }
+}
+
+fn if_present(removal: std::io::Result<()>) -> Result<()> {
+    match removal {
+        Err(error) if error.kind() != ErrorKind::NotFound => Err(error.into()),
+        _ => Ok(()),
+    }
+}

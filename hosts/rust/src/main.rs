@@ -16,14 +16,39 @@ use storage::Storage;
 
 type Result<T> = std::result::Result<T, Box<dyn std::error::Error>>;
 
+const USAGE: &str = "usage: parcels FOLDER \
+    [crash-before-manifest | crash-before-commit | crash-after-commit | missing-marker]";
 const DEPOTS: [&str; 2] = ["north", "south"];
 const COUNTER: &str = "count";
 const INTERVAL: Duration = Duration::from_millis(25);
 const TIMEOUT: Duration = Duration::from_secs(3);
 
+/// Something that goes wrong on purpose, to show how the pipeline recovers.
+#[derive(Clone, Copy, Debug, PartialEq)]
+enum Fault {
+    CrashBeforeManifest,
+    CrashBeforeCommit,
+    CrashAfterCommit,
+    /// The south depot ignores checkpoint 1, which leaves north's input paused.
+    MissingMarker,
+}
+
+impl Fault {
+    fn parse(name: &str) -> Result<Fault> {
+        match name {
+            "crash-before-manifest" => Ok(Fault::CrashBeforeManifest),
+            "crash-before-commit" => Ok(Fault::CrashBeforeCommit),
+            "crash-after-commit" => Ok(Fault::CrashAfterCommit),
+            "missing-marker" => Ok(Fault::MissingMarker),
+            _ => Err(USAGE.into()),
+        }
+    }
+}
+
 struct Pipeline {
     hub: Mutex<Hub>,
     storage: Mutex<Storage>,
+    fault: Option<Fault>,
 }
 
 fn main() {
@@ -31,8 +56,9 @@ fn main() {
     panic::set_hook(Box::new(|panic| exit_on_error(Err(panic.to_string().into()))));
 
     exit_on_error(match &env::args().collect::<Vec<_>>()[1..] {
-        [folder] => run(folder),
-        _ => Err("usage: parcels FOLDER".into()),
+        [folder] => run(folder, None),
+        [folder, fault] => Fault::parse(fault).and_then(|fault| run(folder, Some(fault))),
+        _ => Err(USAGE.into()),
     });
 }
 
@@ -43,7 +69,7 @@ fn exit_on_error(result: Result<()>) {
     }
 }
 
-fn run(folder: &str) -> Result<()> {
+fn run(folder: &str, fault: Option<Fault>) -> Result<()> {
     let mut stages = DEPOTS.map(|name| Stage { name: name.into(), inputs: vec![] }).to_vec();
     stages.push(Stage { name: COUNTER.into(), inputs: DEPOTS.map(String::from).to_vec() });
 
@@ -56,7 +82,8 @@ fn run(folder: &str) -> Result<()> {
         println!("resuming from checkpoint {}, at offsets {offsets:?}", manifest.checkpoint);
     }
 
-    let pipeline = &Pipeline { hub: Hub::new(started.aligner).into(), storage: storage.into() };
+    let pipeline =
+        &Pipeline { hub: Hub::new(started.aligner).into(), storage: storage.into(), fault };
     for action in started.actions {
         pipeline.carry_out(action)?;
     }
@@ -115,12 +142,15 @@ impl Pipeline {
     fn carry_out(&self, action: Action) -> Result<()> {
         match action {
             Action::StoreManifest(manifest) => {
+                self.crash_if(Fault::CrashBeforeManifest);
                 self.storage().write(manifest.checkpoint, "manifest", &manifest.encode()?)?;
+                self.crash_if(Fault::CrashBeforeCommit);
                 self.hub().report(Event::ManifestStored(manifest.checkpoint))?;
             }
             Action::Commit(checkpoint) => {
                 let tally = Tally::decode(&self.storage().read(checkpoint, COUNTER)?)?;
                 self.storage().publish(tally.ledger_offset, &tally.held)?;
+                self.crash_if(Fault::CrashAfterCommit);
                 self.hub().deliver(COUNTER, action); // It can stop holding those lines.
                 println!("checkpoint {checkpoint}: {} parcels committed", tally.count);
             }
@@ -131,6 +161,13 @@ impl Pipeline {
             other => unreachable!("{other:?} is for a stage"),
         }
         Ok(())
+    }
+
+    fn crash_if(&self, fault: Fault) {
+        if self.fault == Some(fault) {
+            println!("crashing on purpose: {fault:?}");
+            process::exit(9);
+        }
     }
 
     fn save(&self, stage: String, checkpoint: u64, snapshot: &str) -> Result<()> {

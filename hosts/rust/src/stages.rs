@@ -1,6 +1,6 @@
 //! The depots and the counter, each of which runs on a thread of its own.
 
-use crate::{Pipeline, Result};
+use crate::{Fault, Pipeline, Result};
 use std::sync::mpsc::{Receiver, RecvTimeoutError, Sender};
 use std::time::Duration;
 use stet_aligner::{Action, Event, Input, Position};
@@ -25,6 +25,8 @@ pub fn run_depot(
     let mut has_ended = false;
     loop {
         match mailbox.recv_timeout(POLL) {
+            Ok(Action::Save { checkpoint: 1, .. })
+                if name == "south" && pipeline.fault == Some(Fault::MissingMarker) => {}
             Ok(Action::Save { checkpoint, .. }) => {
                 if !has_ended {
                     output.send(Message::Marker(checkpoint))?;

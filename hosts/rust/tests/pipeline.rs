@@ -1,8 +1,10 @@
 //! Runs the built pipeline, whose threads share one aligner, on real files.
 
-use std::fs;
+use std::io::{BufRead, BufReader};
 use std::path::{Path, PathBuf};
-use std::process::Command;
+use std::process::{Command, Stdio};
+use std::time::Duration;
+use std::{fs, thread};
 
 fn new_folder(name: &str) -> PathBuf {
     let folder = Path::new(env!("CARGO_TARGET_TMPDIR")).join(name);
@@ -16,6 +18,18 @@ fn parcels(folder: &Path) -> Command {
     let mut command = Command::new(env!("CARGO_BIN_EXE_parcels"));
     command.arg(folder);
     command
+}
+
+/// Kills a run some time after it has printed that many lines, unless it finishes first.
+fn kill_after(folder: &Path, line_count: usize, delay: Duration) {
+    let mut child = parcels(folder).stdout(Stdio::piped()).spawn().unwrap();
+    let mut lines = BufReader::new(child.stdout.take().unwrap()).lines();
+    lines.nth(line_count - 1);
+    thread::sleep(delay);
+    child.kill().unwrap();
+
+    let status = child.wait().unwrap();
+    assert!(status.code().is_none() || status.success(), "it failed by itself: {status}");
 }
 
 /// Runs the pipeline to its end, checks what it leaves, and returns what it printed.
@@ -41,4 +55,33 @@ fn every_parcel_is_counted_once_even_if_the_pipeline_runs_again() {
     let folder = new_folder("plain");
     finish(&folder, &[]);
     assert!(finish(&folder, &[]).contains("at offsets [200, 200]"));
+}
+
+#[test]
+fn a_crash_at_any_step_of_a_checkpoint_loses_and_repeats_nothing() {
+    for fault in ["crash-before-manifest", "crash-before-commit", "crash-after-commit"] {
+        let folder = new_folder(fault);
+        let crash =
+            || assert_eq!(parcels(&folder).arg(fault).output().unwrap().status.code(), Some(9));
+
+        crash(); // In the very first checkpoint.
+        kill_after(&folder, 4, Duration::ZERO);
+        crash(); // Partway through the parcels.
+        assert!(finish(&folder, &[]).starts_with("resuming from checkpoint"));
+    }
+}
+
+#[test]
+fn being_killed_again_and_again_loses_and_repeats_nothing() {
+    let folder = new_folder("killed");
+    for millis in 20..32 {
+        kill_after(&folder, 2, Duration::from_millis(millis));
+    }
+    finish(&folder, &[]);
+}
+
+#[test]
+fn a_missing_marker_only_costs_one_checkpoint() {
+    let printed = finish(&new_folder("missing-marker"), &["missing-marker"]);
+    assert!(printed.starts_with("checkpoint 1: abandoned, TimedOut"), "{printed}");
 }

@@ -46,3 +46,31 @@ fn a_refusal_has_a_case_and_a_message() {
     assert!(matches!(error, Error::Failed(Refusal::NotBegun(2))));
     assert_eq!(error.to_string(), "checkpoint 2 hasn't begun");
 }
+
+/// Every reader hears from every source, so a checkpoint takes a million markers.
+#[test]
+fn a_wide_shuffle_completes() {
+    let sources: Vec<_> = (0..1000).map(|n| format!("source-{n}")).collect();
+    let mut stages: Vec<_> = sources.iter().map(|name| stage(name, &[])).collect();
+    stages
+        .extend((0..1000).map(|n| Stage { name: format!("reader-{n}"), inputs: sources.clone() }));
+    let mut aligner = begun(&stages);
+
+    for Stage { name, inputs } in &stages {
+        for from in inputs {
+            aligner.report(&marker(name, from, 1)).unwrap();
+        }
+        aligner
+            .report(&Event::Saved { stage: name.clone(), checkpoint: 1, positions: vec![] })
+            .unwrap();
+    }
+    assert_eq!(aligner.report(&Event::ManifestStored(1)).unwrap(), [Action::Commit(1)]);
+}
+
+#[test]
+fn settings_that_could_not_work_are_rejected() {
+    for settings in [Settings { keep: 0, ..SETTINGS }, Settings { timeout: Micros(0), ..SETTINGS }]
+    {
+        assert!(matches!(start(&depots(), &settings, &Stored::default()), Err(Error::Call(_))));
+    }
+}

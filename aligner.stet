@@ -26,7 +26,16 @@ pub type Aligner {
   last_begun: Checkpoint,
   // The checkpoint that's under way.
   round: Round? = none,
+  // Every event that has been reported. Only the claims use it, so it takes no memory.
+  history: ProofOnly<List<Event>> = proof_only([]),
 }
+  claim if @round is some(round) {
+    every input: Input {
+      if @topology.is_live(input) and not round.awaits(input) {
+        @history.has(:marker_arrived(input, round.checkpoint))
+      }
+    }
+  }
 
 pub data Start {
   aligner: Aligner,
@@ -42,6 +51,9 @@ pub data Start {
 // have stopped before its storage is listed, and its streams have to be emptied.
 export fn start(stages: [Stage], settings: Settings, stored: Stored) -> Start
     fails BadPipeline | CannotResume {
+  // The aligner has exactly these stages, and all their inputs are live.
+  claim if succeeds { result.aligner.topology.matches(stages) }
+
   topology = Topology(stages)
   resume_from = stored.resume_point(topology)
   retention = Retention(settings.keep, stored.complete())
@@ -69,6 +81,32 @@ export fn Aligner.deadline(self) -> Duration? {
 // Takes in an event, and returns what the pipeline has to do. Each stage must get its actions in
 // the order that they're returned, even across calls.
 export fn Aligner.report(edit self, event: Event) -> List<Action> fails Refusal {
+  // A refused event changes nothing.
+  claim if fails { identical(self, Aligner { ..old self, history: @history }) }
+
+  // **Alignment.** A stage saves only after the same marker has arrived on all its live inputs.
+  claim if succeeds {
+    every input: Input {
+      every checkpoint: Checkpoint {
+        if result.has(:save(input.stage, checkpoint)) and @topology.is_live(input) {
+          @history.has(:marker_arrived(input, checkpoint))
+        }
+      }
+    }
+  }
+
+  // An input is live until it's reported as ended, and the stages never change.
+  claim every input: Input {
+    @topology.is_live(input) == ((old @topology).is_live(input) and event != :input_ended(input))
+  }
+
+  claim every stage: Text {
+    @topology.has_stage(stage) == (old @topology).has_stage(stage)
+  }
+
+  claim @history == old @history + [event]
+
+  @history = proof_only(@history + [event])
   match event {
     :begin(now) => @begin(now)
     :tick(now) => @tick(now)
@@ -101,6 +139,8 @@ fn Aligner.tick(edit self, now: Duration) -> List<Action> {
 
 fn Aligner.marker_arrived(edit self, input: Input, checkpoint: Checkpoint) -> List<Action>
     fails Refusal {
+  proved require @history.has(:marker_arrived(input, checkpoint))
+
   if @topology.ended.has(input) { fail :marker_after_end(input) }
   if not @topology.is_live(input) { fail :unknown_input(input) }
   @check_begun(checkpoint)

@@ -20,6 +20,9 @@ pub type Round {
 }
 
 pub fn Round.new(checkpoint: Checkpoint, deadline: Duration, topology: Topology) -> Round {
+  claim result.checkpoint == checkpoint and result.deadline == deadline
+  claim every input: Input { result.awaits(input) == topology.is_live(input) }
+
   var gates = Map<Text, Gate>()
   for stage, senders in topology.senders { gates[stage] = Gate { awaited: senders } }
   Round { checkpoint, deadline, gates, unsaved: Set.of(topology.senders.keys()) }

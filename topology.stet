@@ -42,10 +42,20 @@ pub type Topology {
   pub readonly senders: Map<Text, Set<Text>>,
   pub readonly ended: Set<Input> = Set(),
 }
+  claim every input in @ended { not @is_live(input) }
 
 pub fn Topology.new(stages: [Stage]) -> Topology fails BadPipeline {
+  claim if succeeds { result.matches(stages) }
+
   check(stages)
-  Topology { senders: Map.of(stages, stage => (stage.name, Set.of(stage.inputs))) }
+  var topology = Topology { senders: Map() }
+  for at, stage in stages {
+    invariant topology.ended.is_empty() and topology.matches(stages[..at])
+
+    topology.senders[stage.name] = Set.of(stage.inputs)
+  }
+
+  topology
 }
 
 pub fn Topology.has_stage(self, name: Str) -> Bool { @senders.has(name) }
@@ -54,14 +64,33 @@ pub fn Topology.is_live(self, input: Input) -> Bool {
   @senders.get(input.stage) is some(senders) and senders.has(input.from)
 }
 
+pub spec fn Topology.matches(self, stages: [Stage]) -> Bool {
+  every name: Text { @has_stage(name) == stages.any(stage => stage.name == name) }
+    and every input: Input {
+      @is_live(input)
+        == stages.any(stage => stage.name == input.stage and stage.inputs.has(input.from))
+    }
+}
+
 pub fn Topology.end(edit self, input: Input) {
   proved require @is_live(input)
+  claim every other: Input {
+    @is_live(other) == ((old self).is_live(other) and other != input)
+  }
+
+  claim every name: Text { @has_stage(name) == (old self).has_stage(name) }
 
   @senders[input.stage].swap_remove(input.from)
   @ended.add(input)
 }
 
 fn check(stages: [Stage]) fails BadPipeline {
+  claim if succeeds {
+    every i in 0..stages.size {
+      every j in 0..i { stages[i].name != stages[j].name }
+    }
+  }
+
   if stages.is_empty() { fail :no_stages }
 
   var names = Set<Text>()

@@ -36,6 +36,14 @@ pub type Aligner {
       }
     }
   }
+  claim if @round is some(round) {
+    every stage: Text { round.has_stage(stage) == @topology.has_stage(stage) }
+  }
+  claim if @round is some(round) {
+    every stage, positions in round.saved {
+      @history.has(:saved(stage, round.checkpoint, positions))
+    }
+  }
 
 pub data Start {
   aligner: Aligner,
@@ -95,6 +103,23 @@ export fn Aligner.report(edit self, event: Event) -> List<Action> fails Refusal 
     }
   }
 
+  // **Commit.** Output is committed only for a checkpoint that every stage has saved, and whose
+  // manifest is stored.
+  claim if succeeds {
+    every checkpoint: Checkpoint {
+      if result.has(:commit(checkpoint)) {
+        event == :manifest_stored(checkpoint) and @was_saved_everywhere(checkpoint)
+      }
+    }
+  }
+
+  // A manifest has every stage, with the positions that it reported for that checkpoint.
+  claim if succeeds {
+    every action in result {
+      if action is :store_manifest(manifest) { @is_faithful(manifest) }
+    }
+  }
+
   // An input is live until it's reported as ended, and the stages never change.
   claim every input: Input {
     @topology.is_live(input) == ((old @topology).is_live(input) and event != :input_ended(input))
@@ -116,6 +141,21 @@ export fn Aligner.report(edit self, event: Event) -> List<Action> fails Refusal 
     :save_failed(stage, checkpoint) => @save_failed(stage, checkpoint)
     :manifest_stored(checkpoint) => @manifest_stored(checkpoint)
   }
+}
+
+spec fn Aligner.was_saved_everywhere(self, checkpoint: Checkpoint) -> Bool {
+  every stage, _ in @topology.senders {
+    any event in @history {
+      event is :saved(who, number, _) and who == stage and number == checkpoint
+    }
+  }
+}
+
+spec fn Aligner.is_faithful(self, manifest: Manifest) -> Bool {
+  every stage: Text { manifest.positions.has(stage) == @topology.has_stage(stage) }
+    and every stage, positions in manifest.positions {
+      @history.has(:saved(stage, manifest.checkpoint, positions))
+    }
 }
 
 fn Aligner.begin(edit self, now: Duration) -> List<Action> fails Refusal {
@@ -166,6 +206,8 @@ fn Aligner.saved(
   checkpoint: Checkpoint,
   positions: [Position],
 ) -> List<Action> fails Refusal {
+  proved require @history.has(:saved(stage, checkpoint, positions))
+
   if not @topology.has_stage(stage) { fail :unknown_stage(stage) }
   @check_begun(checkpoint)
 

@@ -16,12 +16,17 @@ pub type Round {
   pub readonly deadline: Duration,
   gates: Map<Text, Gate>,
   pub readonly unsaved: Set<Text>,
-  saved: Map<Text, List<Position>> = Map(),
+  pub readonly saved: Map<Text, List<Position>> = Map(),
 }
+  claim every stage: Text {
+    @gates.has(stage) == (@unsaved.has(stage) or @saved.has(stage))
+  }
 
 pub fn Round.new(checkpoint: Checkpoint, deadline: Duration, topology: Topology) -> Round {
   claim result.checkpoint == checkpoint and result.deadline == deadline
   claim every input: Input { result.awaits(input) == topology.is_live(input) }
+  claim every stage: Text { result.has_stage(stage) == topology.has_stage(stage) }
+  claim result.saved.is_empty()
 
   var gates = Map<Text, Gate>()
   for stage, senders in topology.senders { gates[stage] = Gate { awaited: senders } }
@@ -37,6 +42,8 @@ pub fn Round.first_saves(self) -> List<Action> {
 
   actions
 }
+
+pub spec fn Round.has_stage(self, stage: Str) -> Bool { @gates.has(stage) }
 
 pub fn Round.awaits(self, input: Input) -> Bool {
   @gates.get(input.stage) is some(gate) and gate.awaited.has(input.from)

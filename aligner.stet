@@ -44,6 +44,10 @@ pub type Aligner {
       @history.has(:saved(stage, round.checkpoint, positions))
     }
   }
+  claim every checkpoint in @retention.kept { checkpoint <= @last_begun }
+  claim if @round is some(round) {
+    round.checkpoint == @last_begun and not @retention.kept.has(round.checkpoint)
+  }
 
 pub data Start {
   aligner: Aligner,
@@ -61,6 +65,31 @@ export fn start(stages: [Stage], settings: Settings, stored: Stored) -> Start
     fails BadPipeline | CannotResume {
   // The aligner has exactly these stages, and all their inputs are live.
   claim if succeeds { result.aligner.topology.matches(stages) }
+
+  // **Restart.** It resumes from the stored manifest with the highest number, if there is one.
+  claim if succeeds { stored.resumes_from(result.resume_from) }
+  claim if succeeds {
+    result.aligner.latest_complete() == result.resume_from?.checkpoint
+  }
+
+  claim if succeeds {
+    result.aligner.round is none and result.aligner.history == []
+  }
+
+  // It commits that checkpoint, and otherwise only deletes ones that can be spared.
+  claim if succeeds and result.resume_from is some(manifest) {
+    result.actions.has(:commit(manifest.checkpoint))
+  }
+
+  claim if succeeds {
+    every action in result.actions {
+      match action {
+        :commit(checkpoint) => result.resume_from?.checkpoint == checkpoint
+        :delete(checkpoint) => result.aligner.can_spare(checkpoint)
+        else => false
+      }
+    }
+  }
 
   topology = Topology(stages)
   resume_from = stored.resume_point(topology)
@@ -116,7 +145,33 @@ export fn Aligner.report(edit self, event: Event) -> List<Action> fails Refusal 
   // A manifest has every stage, with the positions that it reported for that checkpoint.
   claim if succeeds {
     every action in result {
-      if action is :store_manifest(manifest) { @is_faithful(manifest) }
+      if action is :store_manifest(manifest) {
+        @is_faithful(manifest) and @is_storing(manifest.checkpoint)
+      }
+    }
+  }
+
+  // **Deletion.** The latest complete checkpoint is never deleted, nor one that may yet complete.
+  claim if succeeds {
+    every action in result {
+      if action is :delete(checkpoint) { @can_spare(checkpoint) }
+    }
+  }
+
+  claim every checkpoint: Checkpoint {
+    if (old self).can_spare(checkpoint) { @can_spare(checkpoint) }
+  }
+
+  // Once a manifest is handed out, its checkpoint waits until it's stored, and is then committed.
+  // Nothing else changes which checkpoint is the latest complete one.
+  claim if event is :manifest_stored(checkpoint) and (old self).is_storing(checkpoint) {
+    succeeds
+      and result.has(:commit(checkpoint))
+      and @latest_complete() == checkpoint
+      and @round is none
+  } else {
+    @latest_complete() == (old self).latest_complete() and every number: Checkpoint {
+      if (old self).is_storing(number) { @is_storing(number) }
     }
   }
 
@@ -156,6 +211,12 @@ spec fn Aligner.is_faithful(self, manifest: Manifest) -> Bool {
     and every stage, positions in manifest.positions {
       @history.has(:saved(stage, manifest.checkpoint, positions))
     }
+}
+
+spec fn Aligner.can_spare(self, checkpoint: Checkpoint) -> Bool {
+  checkpoint <= @last_begun
+    and @round?.checkpoint != checkpoint
+    and @latest_complete() != checkpoint
 }
 
 fn Aligner.begin(edit self, now: Duration) -> List<Action> fails Refusal {

@@ -32,6 +32,8 @@ pub CannotResume is Shown {
 
 // Returns the manifest of the latest complete checkpoint.
 pub fn Stored.resume_point(self, topology: Topology) -> Manifest? fails CannotResume {
+  claim if succeeds { @resumes_from(result) }
+
   latest = try @manifests.max_by(manifest => manifest.checkpoint)
   if @manifests.any(other => other.checkpoint == latest.checkpoint and other != latest) {
     fail :conflicting_manifests(latest.checkpoint)
@@ -48,12 +50,28 @@ pub fn Stored.resume_point(self, topology: Topology) -> Manifest? fails CannotRe
   latest
 }
 
+pub spec fn Stored.resumes_from(self, point: Manifest?) -> Bool {
+  latest = point else return @manifests.is_empty()
+  @manifests.has(latest) and every other in @manifests { other.checkpoint <= latest.checkpoint }
+}
+
 // Returns the checkpoints that have a manifest, oldest first.
 pub fn Stored.complete(self) -> List<Checkpoint> {
+  claim result.is_empty() == @manifests.is_empty()
+  claim if result.last() is some(latest) {
+    @manifests.any(manifest => manifest.checkpoint == latest)
+      and @manifests.all(manifest => manifest.checkpoint <= latest)
+  }
+
   ascending(@manifests.map(manifest => manifest.checkpoint))
 }
 
 // Returns every checkpoint in storage, oldest first.
 pub fn Stored.all(self) -> List<Checkpoint> { ascending(@checkpoints + @complete()) }
 
-fn ascending(checkpoints: [Checkpoint]) -> List<Checkpoint> { Set.of(checkpoints).keys().sorted() }
+fn ascending(checkpoints: [Checkpoint]) -> List<Checkpoint> {
+  claim result.is_sorted()
+  claim every checkpoint: Checkpoint { result.has(checkpoint) == checkpoints.has(checkpoint) }
+
+  Set.of(checkpoints).keys().sorted()
+}

@@ -12,6 +12,9 @@ pub type Retention {
 
 // Keeps the latest of the complete checkpoints, which are given oldest first.
 pub fn Retention.new(limit: KeepCount, complete: [Checkpoint]) -> Retention {
+  claim result.kept.last() == complete.last()
+  claim every checkpoint in result.kept { complete.has(checkpoint) }
+
   Retention { limit, kept: complete.last_items(limit) }
 }
 

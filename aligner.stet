@@ -112,6 +112,11 @@ export fn Aligner.latest_complete(self) -> Checkpoint? { @retention.kept.last() 
 // Returns the time from which a `tick` would abandon the checkpoint that's under way. There's none
 // once its manifest has been handed out, since a restart might find that and need its snapshots.
 export fn Aligner.deadline(self) -> Duration? {
+  // No input is paused without a deadline.
+  claim every input: Input {
+    if @is_paused(input) { result is not none }
+  }
+
   if @round is some(round) and not round.is_fully_saved() { round.deadline } else { none }
 }
 
@@ -175,6 +180,45 @@ export fn Aligner.report(edit self, event: Event) -> List<Action> fails Refusal 
     }
   }
 
+  // **Pauses.** An input counts as paused from its `pause` action until its `resume` action.
+  claim if succeeds {
+    every input: Input {
+      @is_paused(input)
+        == (result.has(:pause(input))
+          or ((old self).is_paused(input) and not result.has(:resume(input))))
+    }
+  }
+
+  // An awaited marker either pauses its input or has its stage save.
+  claim if succeeds
+      and event is :marker_arrived(input, checkpoint)
+      and old @round is some(round)
+      and round.checkpoint == checkpoint
+      and round.awaits(input) {
+    @is_paused(input) or result.has(:save(input.stage, checkpoint))
+  }
+
+  // An input resumes only after its stage is told to save, or the checkpoint is abandoned.
+  claim if succeeds {
+    every input: Input {
+      if result.has(:resume(input)) { ends_alignment(result[0], input.stage) }
+    }
+  }
+
+  // **Abandonment.** Abandoning a checkpoint resumes every paused input.
+  claim if succeeds and result.any(action => action is :abandoned(_, _)) {
+    @round is none and every input: Input {
+      if (old self).is_paused(input) { result.has(:resume(input)) }
+    }
+  }
+
+  // A tick abandons a checkpoint exactly when its deadline has come.
+  claim if event is :tick(now) {
+    succeeds
+      and result.any(action => action is :abandoned(_, _))
+        == ((old self).deadline() is some(deadline) and now >= deadline)
+  }
+
   // An input is live until it's reported as ended, and the stages never change.
   claim every input: Input {
     @topology.is_live(input) == ((old @topology).is_live(input) and event != :input_ended(input))
@@ -217,6 +261,14 @@ spec fn Aligner.can_spare(self, checkpoint: Checkpoint) -> Bool {
   checkpoint <= @last_begun
     and @round?.checkpoint != checkpoint
     and @latest_complete() != checkpoint
+}
+
+spec fn Aligner.is_paused(self, input: Input) -> Bool {
+  @round is some(round) and round.is_paused(input)
+}
+
+spec fn ends_alignment(action: Action, stage: Str) -> Bool {
+  action is :abandoned(_, _) or (action is :save(saver, _) and saver == stage)
 }
 
 fn Aligner.begin(edit self, now: Duration) -> List<Action> fails Refusal {

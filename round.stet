@@ -21,12 +21,19 @@ pub type Round {
   claim every stage: Text {
     @gates.has(stage) == (@unsaved.has(stage) or @saved.has(stage))
   }
+  claim every stage, gate in @gates {
+    every input in gate.paused { input.stage == stage }
+  }
+  claim every stage, gate in @gates {
+    if gate.awaited.is_empty() { gate.paused.is_empty() } else { @unsaved.has(stage) }
+  }
 
 pub fn Round.new(checkpoint: Checkpoint, deadline: Duration, topology: Topology) -> Round {
   claim result.checkpoint == checkpoint and result.deadline == deadline
   claim every input: Input { result.awaits(input) == topology.is_live(input) }
   claim every stage: Text { result.has_stage(stage) == topology.has_stage(stage) }
   claim result.saved.is_empty()
+  claim every input: Input { not result.is_paused(input) }
 
   var gates = Map<Text, Gate>()
   for stage, senders in topology.senders { gates[stage] = Gate { awaited: senders } }
@@ -44,6 +51,10 @@ pub fn Round.first_saves(self) -> List<Action> {
 }
 
 pub spec fn Round.has_stage(self, stage: Str) -> Bool { @gates.has(stage) }
+
+pub spec fn Round.is_paused(self, input: Input) -> Bool {
+  @gates.get(input.stage) is some(gate) and gate.paused.has(input)
+}
 
 pub fn Round.awaits(self, input: Input) -> Bool {
   @gates.get(input.stage) is some(gate) and gate.awaited.has(input.from)
@@ -96,8 +107,24 @@ pub fn Round.add_snapshot(edit self, stage: Str, positions: [Position]) -> List<
 
 // Returns what the pipeline has to do if this checkpoint is given up.
 pub fn Round.abandonment(self, reason: Reason) -> List<Action> {
+  claim result.first() is some(:abandoned(_, _))
+  claim every input: Input {
+    if @is_paused(input) { result.has(:resume(input)) }
+  }
+
+  claim every action in result {
+    action is :abandoned(_, _) | :resume(_) or action == :delete(@checkpoint)
+  }
+
   var actions: List<Action> = [:abandoned(@checkpoint, reason)]
-  for _, gate in @gates { actions += gate.resumes() }
+  for _, gate in @gates {
+    invariant every input: Input {
+      if @is_paused(input) and not _rest.has(input.stage) { actions.has(:resume(input)) }
+    }
+
+    actions += gate.resumes()
+  }
+
   actions + [:delete(@checkpoint)]
 }
 

@@ -29,6 +29,7 @@ pub type Aligner {
   // Every event that has been reported. Only the claims use it, so it takes no memory.
   history: ProofOnly<List<Event>> = proof_only([]),
 }
+  // The round covers every stage, and counts no marker or snapshot that wasn't reported.
   claim if @round is some(round) {
     every input: Input {
       if @topology.is_live(input) and not round.awaits(input) {
@@ -44,6 +45,7 @@ pub type Aligner {
       @history.has(:saved(stage, round.checkpoint, positions))
     }
   }
+  // The round has a higher number than any complete checkpoint.
   claim every checkpoint in @retention.kept { checkpoint <= @last_begun }
   claim if @round is some(round) {
     round.checkpoint == @last_begun and not @retention.kept.has(round.checkpoint)
@@ -123,6 +125,9 @@ export fn Aligner.deadline(self) -> Duration? {
 // Takes in an event, and returns what the pipeline has to do. Each stage must get its actions in
 // the order that they're returned, even across calls.
 export fn Aligner.report(edit self, event: Event) -> List<Action> fails Refusal {
+  // A panic would close the caller's handle, with its inputs still paused.
+  claim never panics
+
   // A refused event changes nothing.
   claim if fails { identical(self, Aligner { ..old self, history: @history }) }
 
@@ -138,11 +143,13 @@ export fn Aligner.report(edit self, event: Event) -> List<Action> fails Refusal 
   }
 
   // **Commit.** Output is committed only for a checkpoint that every stage has saved, and whose
-  // manifest is stored.
+  // manifest is stored. That checkpoint is then the latest complete one.
   claim if succeeds {
     every checkpoint: Checkpoint {
       if result.has(:commit(checkpoint)) {
-        event == :manifest_stored(checkpoint) and @was_saved_everywhere(checkpoint)
+        event == :manifest_stored(checkpoint)
+          and @was_saved_everywhere(checkpoint)
+          and @latest_complete() == checkpoint
       }
     }
   }
@@ -257,6 +264,7 @@ spec fn Aligner.is_faithful(self, manifest: Manifest) -> Bool {
     }
 }
 
+// Whether a checkpoint is over, and isn't the one that a restart would use.
 spec fn Aligner.can_spare(self, checkpoint: Checkpoint) -> Bool {
   checkpoint <= @last_begun
     and @round?.checkpoint != checkpoint

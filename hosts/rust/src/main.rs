@@ -29,7 +29,7 @@ enum Fault {
     CrashBeforeManifest,
     CrashBeforeCommit,
     CrashAfterCommit,
-    /// The south depot ignores checkpoint 1, which leaves north's input paused.
+    /// The south depot sends nothing until checkpoint 2, which leaves north's input paused.
     MissingMarker,
 }
 

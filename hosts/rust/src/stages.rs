@@ -22,12 +22,13 @@ pub fn run_depot(
     mailbox: Receiver<Action>,
     output: Sender<Message>,
 ) -> Result<()> {
+    let mut is_stalled = name == "south" && pipeline.fault == Some(Fault::MissingMarker);
     let mut has_ended = false;
     loop {
         match mailbox.recv_timeout(POLL) {
-            Ok(Action::Save { checkpoint: 1, .. })
-                if name == "south" && pipeline.fault == Some(Fault::MissingMarker) => {}
+            Ok(Action::Save { checkpoint: 1, .. }) if is_stalled => {}
             Ok(Action::Save { checkpoint, .. }) => {
+                is_stalled = false;
                 if !has_ended {
                     output.send(Message::Marker(checkpoint))?;
                 }
@@ -41,7 +42,7 @@ pub fn run_depot(
             }
             Ok(other) => unreachable!("{other:?} isn't for a depot"),
             Err(RecvTimeoutError::Disconnected) => return Ok(()),
-            Err(RecvTimeoutError::Timeout) if has_ended => {}
+            Err(RecvTimeoutError::Timeout) if has_ended || is_stalled => {}
             Err(RecvTimeoutError::Timeout) if offset < PARCELS_PER_DEPOT => {
                 output.send(Message::Parcel(format!("{name}-{offset}")))?;
                 offset += 1;

@@ -83,5 +83,6 @@ fn being_killed_again_and_again_loses_and_repeats_nothing() {
 #[test]
 fn a_missing_marker_only_costs_one_checkpoint() {
     let printed = finish(&new_folder("missing-marker"), &["missing-marker"]);
-    assert!(printed.starts_with("checkpoint 1: abandoned, TimedOut"), "{printed}");
+    let expected = r#"checkpoint 1: abandoned, TimedOut { unsaved_stages: ["count", "south"] }"#;
+    assert_eq!(printed.lines().next(), Some(expected));
 }

@@ -36,7 +36,19 @@ pub fn Round.new(checkpoint: Checkpoint, deadline: Duration, topology: Topology)
   claim every input: Input { not result.is_paused(input) }
 
   var gates = Map<Text, Gate>()
-  for stage, senders in topology.senders { gates[stage] = Gate { awaited: senders } }
+  for stage, senders in topology.senders {
+    // Each stage so far has a gate that awaits all its senders.
+    invariant every name: Text {
+      gates.has(name) == (topology.has_stage(name) and not _rest.has(name))
+    }
+
+    invariant every name, gate in gates {
+      gate.paused.is_empty() and identical(gate.awaited, topology.senders[name])
+    }
+
+    gates[stage] = Gate { awaited: senders }
+  }
+
   Round { checkpoint, deadline, gates, unsaved: Set.of(topology.senders.keys()) }
 }
 

@@ -17,3 +17,21 @@
 4. The latest complete checkpoint is never deleted.
 5. An input whose marker came early stays paused until its stage saves or the checkpoint is abandoned.
 6. A restart resumes from the latest complete checkpoint, so no parcel is lost or counted twice.
+
+## Other rules
+- The library numbers the checkpoints, going on from the highest number in storage, or from 1. So a
+  restart can reuse the number of an abandoned checkpoint of which nothing is left.
+- A pipeline has no cycles, and at most one stream from one stage to another.
+- Once every stage has saved, a checkpoint has no deadline and `SaveFailed` is refused, since its
+  manifest may already be in storage.
+- Only a tick enforces the deadline, so a late checkpoint that finishes before one still counts.
+- A repeated marker or end of input is ignored, as is a marker of a checkpoint that's over.
+- A repeated `Saved` or `ManifestStored` is ignored while its checkpoint is kept. But while it's under
+  way, a second `Saved` with other positions is refused.
+- `Saved` or `SaveFailed` for a deleted checkpoint is answered with another `Delete`.
+- A marker or a snapshot from a stage that wasn't told to save the current checkpoint is refused, and
+  so is a marker on an input that has ended.
+- A restart makes every input live again, so a source that had finished ends its streams again.
+- A restart is refused if the stages aren't those of the latest manifest. It never falls back to an
+  older one, which would repeat committed output. To add or remove a stage, edit that manifest first.
+- Positions come back as they were reported. Any stage may have some, and a source needn't.

@@ -2,3 +2,112 @@
 
 A library for Rust that tells the stages of a pipeline when to pause inputs, save state and release
 output, so that a restart has one consistent place to resume.
+
+Your pipeline sends numbered markers through its streams, reports what happens, and carries out the
+actions that come back. It keeps the records, threads, storage and clock. The library is written in
+Stet, and does no I/O.
+
+## Using it
+Build the crate, and add `stet_aligner = { path = "…/dist/rust" }` to your dependencies:
+
+    stet release --lib rust aligner.stet -o dist/rust
+
+This takes one checkpoint, and restarts from it:
+
+```rust
+use std::time::{Duration, Instant};
+use stet_aligner::{start, Action, Event, Input, Manifest, Position, Settings, Stage, Stored};
+
+fn main() -> Result<(), Box<dyn std::error::Error>> {
+    let stages = [
+        Stage { name: "scan".into(), inputs: vec![] },
+        Stage { name: "count".into(), inputs: vec!["scan".into()] },
+    ];
+    let settings = Settings { timeout: Duration::from_secs(30).into(), keep: 1 };
+    let mut aligner = start(&stages, &settings, &Stored::default())?.aligner;
+    let clock = Instant::now();
+
+    let actions = aligner.report(&Event::Begin { now: clock.elapsed().into() })?;
+    assert_eq!(actions, [Action::Save { stage: "scan".into(), checkpoint: 1 }]);
+    let positions = vec![Position { partition: "depot-7".into(), offset: 1200 }];
+    aligner.report(&Event::Saved { stage: "scan".into(), checkpoint: 1, positions })?;
+
+    let input = Input { stage: "count".into(), from: "scan".into() };
+    let actions = aligner.report(&Event::MarkerArrived { input, checkpoint: 1 })?;
+    assert_eq!(actions, [Action::Save { stage: "count".into(), checkpoint: 1 }]);
+
+    let saved = Event::Saved { stage: "count".into(), checkpoint: 1, positions: vec![] };
+    let [Action::StoreManifest(manifest)] = &aligner.report(&saved)?[..] else { unreachable!() };
+    let file = manifest.encode()?; // A real pipeline stores this durably before it goes on.
+    assert_eq!(aligner.report(&Event::ManifestStored(1))?, [Action::Commit(1)]);
+
+    // After a crash, tell it what storage holds.
+    let manifests = vec![Manifest::decode(file.as_bytes())?];
+    let restart = start(&stages, &settings, &Stored { manifests, checkpoints: vec![1] })?;
+    assert_eq!(restart.resume_from.unwrap().positions["scan"][0].offset, 1200);
+    assert_eq!(restart.actions, [Action::Commit(1)]);
+    Ok(())
+}
+```
+
+| Report | When |
+|-|-|
+| `Begin` | You want a checkpoint. It's refused as `Busy` while another is under way. |
+| `Tick` | Regularly, or at `aligner.deadline()`, so that a slow checkpoint is abandoned. |
+| `MarkerArrived` | A stage reads a marker. It acts on the answer before it reads that input again. |
+| `InputEnded` | A stage has handled the last record of an input. |
+| `Saved`, `SaveFailed` | A stage's snapshot is durable, or won't be. |
+| `ManifestStored` | The manifest is durable, which makes its checkpoint complete. |
+
+| Action | What the pipeline does |
+|-|-|
+| `Pause`, `Resume` | Stops reading that input, or starts again. |
+| `Save` | Before the stage's next record, captures its state, positions and uncommitted output, and sends the marker on each output that's still open. The writing can go on in the background. |
+| `StoreManifest` | Stores it atomically. If that fails, tries again or restarts. |
+| `Commit` | Releases all output from before that marker. This has to be safe to repeat. |
+| `Abandoned` | Logs the reason, and keeps holding its output for a later commit. |
+| `Delete` | Removes that checkpoint's manifest and then its snapshots, if they exist. |
+
+Streams have to keep their order and lose nothing. Each stage, and the storage, has to get its
+actions in order, so threads should report and deliver under one lock, as
+[hub.rs](hosts/rust/src/hub.rs) does. If any stage crashes, stop them all, drop what's in the
+streams and any output from after the latest complete checkpoint, and call `start` again.
+
+## A pipeline to try
+In [hosts/rust](hosts/rust/src/main.rs), two depots and a counter run on threads, and write 400
+parcels to a ledger. With the crate built, crash it and then let it finish:
+
+    cargo run --manifest-path hosts/rust/Cargo.toml -- tmp/demo crash-before-commit
+    cargo run --manifest-path hosts/rust/Cargo.toml -- tmp/demo
+    tail -3 tmp/demo/ledger.txt
+
+`test/hosts.sh` builds the crate and runs the Rust tests.
+
+## What's proved
+These hold for any stages and any events, in any order. The claims are on `start` and `report`, in
+[aligner.stet](aligner.stet).
+- A stage is told to save only after that marker was reported on all its live inputs.
+- A run commits a new checkpoint only after every stage reported saving it and its manifest was
+  reported stored. The manifest has every stage, with the positions that it reported.
+- An awaited marker that's accepted either pauses its input or has its stage save. The input resumes
+  only after the stage is told to save or the checkpoint is abandoned.
+- Abandoning a checkpoint resumes every paused input. While any input is paused there's a deadline,
+  and a tick abandons the checkpoint exactly when that has come.
+- The latest complete checkpoint is never deleted, nor one that may yet complete.
+- A restart that succeeds resumes from the highest-numbered manifest that it's given, and commits
+  that checkpoint and no other.
+- A refused event changes nothing, and no event makes the library panic.
+
+## What's only tested
+- That checkpoints make progress: fair events and restarts are accepted, each stage is told to save
+  once, and the last snapshot brings a manifest.
+- That the deadline follows the timeout, a failed save abandons its checkpoint, and old snapshots do
+  get deleted.
+- Refusing cycles, and manifests that are damaged or don't fit the stages. Writing and reading
+  manifests.
+- That every parcel is committed exactly once. That's tested on random simulated pipelines with
+  delays, failed saves and crashes, and by killing the Rust pipeline.
+- Size. With a million streams, a checkpoint took about a second of the library's time.
+
+The library believes what it's told. It can't know that a snapshot is really durable, or that the
+pipeline did as it said.

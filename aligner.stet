@@ -122,8 +122,8 @@ export fn Aligner.deadline(self) -> Duration? {
   if @round is some(round) and not round.is_fully_saved() { round.deadline } else { none }
 }
 
-// Takes in an event, and returns what the pipeline has to do. Each stage must get its actions in
-// the order that they're returned, even across calls.
+// Takes in an event, and returns what the pipeline has to do. Each stage, and the storage, must get
+// its actions in the order that they're returned, even across calls.
 export fn Aligner.report(edit self, event: Event) -> List<Action> fails Refusal {
   // A panic would close the caller's handle, with its inputs still paused.
   claim never panics

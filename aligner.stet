@@ -163,7 +163,7 @@ export fn Aligner.report(edit self, event: Event) -> List<Action> fails Refusal 
     }
   }
 
-  // **Deletion.** The latest complete checkpoint is never deleted, nor one that may yet complete.
+  // **Deletion.** A kept checkpoint is never deleted, nor one that may yet complete.
   claim if succeeds {
     every action in result {
       if action is :delete(checkpoint) { @can_spare(checkpoint) }
@@ -172,6 +172,24 @@ export fn Aligner.report(edit self, event: Event) -> List<Action> fails Refusal 
 
   claim every checkpoint: Checkpoint {
     if (old self).can_spare(checkpoint) { @can_spare(checkpoint) }
+  }
+
+  // Only a commit changes what's kept. It adds its checkpoint, and drops the oldest if it has to.
+  spec kept_before = old @retention.kept
+
+  claim if succeeds and event is :manifest_stored(checkpoint) and result.has(:commit(checkpoint)) {
+    @retention.kept
+      == (if kept_before.size < @retention.limit { kept_before } else { kept_before[1..] })
+        + [checkpoint]
+  } else {
+    @retention.kept == kept_before
+  }
+
+  // A checkpoint that's no longer kept is deleted.
+  claim if succeeds {
+    every checkpoint in kept_before {
+      @retention.kept.has(checkpoint) or result.has(:delete(checkpoint))
+    }
   }
 
   // Once a manifest is handed out, its checkpoint waits until it's stored, and is then committed.
@@ -226,7 +244,7 @@ export fn Aligner.report(edit self, event: Event) -> List<Action> fails Refusal 
         == ((old self).deadline() is some(deadline) and now >= deadline)
   }
 
-  // An input is live until it's reported as ended, and the stages never change.
+  // An input is live until it's reported as ended. The stages and the settings never change.
   claim every input: Input {
     @topology.is_live(input) == ((old @topology).is_live(input) and event != :input_ended(input))
   }
@@ -235,6 +253,7 @@ export fn Aligner.report(edit self, event: Event) -> List<Action> fails Refusal 
     @topology.has_stage(stage) == (old @topology).has_stage(stage)
   }
 
+  claim @retention.limit == old @retention.limit and @timeout == old @timeout
   claim @history == old @history + [event]
 
   @history = proof_only(@history + [event])
@@ -264,10 +283,11 @@ spec fn Aligner.is_faithful(self, manifest: Manifest) -> Bool {
     }
 }
 
-// Whether a checkpoint is over, and isn't the one that a restart would use.
+// Whether a checkpoint is over, and is neither kept nor the one that a restart would use.
 spec fn Aligner.can_spare(self, checkpoint: Checkpoint) -> Bool {
   checkpoint <= @last_begun
     and @round?.checkpoint != checkpoint
+    and not @retention.kept.has(checkpoint)
     and @latest_complete() != checkpoint
 }
 

@@ -127,6 +127,29 @@ test "repeated reports about a complete checkpoint do nothing" {
   expect aligner.report(:marker_arrived(from_north, 1)) == []
 }
 
+test "a late report deletes no checkpoint that's kept, and only its own if that's gone" {
+  var aligner = fresh(keep: 3)
+  for checkpoint in u64(1)..=2 { _ = aligner.complete(checkpoint) }
+  _ = aligner.report(:begin(0s))
+  _ = aligner.report(:save_failed("north", 3))
+  for checkpoint in u64(4)..=5 { _ = aligner.complete(checkpoint) }
+  if each(false, true) { _ = aligner.report(:begin(0s)) }
+
+  for kept in [u64(2), 4, 5] {
+    expect aligner.report(:saved("north", kept, [])) == []
+    expect aligner.report(:save_failed("north", kept)) fails :already_saved("north", _)
+    expect aligner.report(:manifest_stored(kept)) == []
+    expect aligner.report(:marker_arrived(from_north, kept)) == []
+  }
+
+  for gone in [u64(1), 3] {
+    expect aligner.report(:saved("north", gone, [])) == [:delete(gone)]
+    expect aligner.report(:save_failed("north", gone)) == [:delete(gone)]
+    expect aligner.report(:manifest_stored(gone)) fails :no_manifest(_)
+    expect aligner.report(:marker_arrived(from_north, gone)) == []
+  }
+}
+
 test "a slow checkpoint is abandoned at its deadline, and its paused inputs resume" {
   var aligner = fresh()
   _ = aligner.report(:begin(5s))

@@ -2,6 +2,7 @@
 
 import ./manifest { Manifest }
 import ./protocol { Checkpoint }
+import ./retention { is_ascending }
 import ./topology { Topology }
 
 // What earlier runs left in storage, in any order. Both lists are empty on the first run.
@@ -70,7 +71,7 @@ pub fn Stored.complete(self) -> List<Checkpoint> {
 pub fn Stored.all(self) -> List<Checkpoint> { ascending(@checkpoints + @complete()) }
 
 fn ascending(checkpoints: [Checkpoint]) -> List<Checkpoint> {
-  claim result.is_sorted()
+  claim is_ascending(result)
   claim every checkpoint: Checkpoint { result.has(checkpoint) == checkpoints.has(checkpoint) }
 
   Set.of(checkpoints).keys().sorted()

@@ -67,6 +67,9 @@ export fn start(stages: [Stage], settings: Settings, stored: Stored) -> Start
     fails BadPipeline | CannotResume {
   // The aligner has exactly these stages, and all their inputs are live.
   claim if succeeds { result.aligner.topology.matches(stages) }
+  claim if succeeds {
+    result.aligner.timeout == settings.timeout and result.aligner.retention.limit == settings.keep
+  }
 
   // **Restart.** It resumes from the stored manifest with the highest number, if there is one.
   claim if succeeds { stored.resumes_from(result.resume_from) }
@@ -89,6 +92,21 @@ export fn start(stages: [Stage], settings: Settings, stored: Stored) -> Start
         :commit(checkpoint) => result.resume_from?.checkpoint == checkpoint
         :delete(checkpoint) => result.aligner.can_spare(checkpoint)
         else => false
+      }
+    }
+  }
+
+  // It keeps the latest complete checkpoints. The rest is deleted, and no number is used again.
+  claim if succeeds {
+    stored.are_latest(result.aligner.retention.kept, settings.keep)
+  }
+
+  claim if succeeds {
+    every checkpoint: Checkpoint {
+      if stored.has(checkpoint) {
+        checkpoint <= result.aligner.last_begun
+          and (result.aligner.retention.kept.has(checkpoint)
+            or result.actions.has(:delete(checkpoint)))
       }
     }
   }

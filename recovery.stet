@@ -56,6 +56,22 @@ pub spec fn Stored.resumes_from(self, point: Manifest?) -> Bool {
   @manifests.has(latest) and every other in @manifests { other.checkpoint <= latest.checkpoint }
 }
 
+// Whether these checkpoints all have manifests, and leave one out only for `count` later ones.
+pub spec fn Stored.are_latest(self, kept: [Checkpoint], count: Int) -> Bool {
+  every checkpoint in kept { @has_manifest(checkpoint) } and every manifest in @manifests {
+    kept.has(manifest.checkpoint)
+      or (kept.size == count and every later in kept { later > manifest.checkpoint })
+  }
+}
+
+pub spec fn Stored.has(self, checkpoint: Checkpoint) -> Bool {
+  @checkpoints.has(checkpoint) or @has_manifest(checkpoint)
+}
+
+pub spec fn Stored.has_manifest(self, checkpoint: Checkpoint) -> Bool {
+  any manifest in @manifests { manifest.checkpoint == checkpoint }
+}
+
 // Returns the checkpoints that have a manifest, oldest first.
 pub fn Stored.complete(self) -> List<Checkpoint> {
   claim result.is_empty() == @manifests.is_empty()

@@ -1,7 +1,7 @@
 import ./aligner { Settings, Start, start }
 import ./manifest { Position }
 import ./retention { KeepCount }
-import ./topology { Stage }
+import ./topology { Input, Stage }
 
 const stages: List<Stage> = [
   Stage { name: "scan", inputs: [] },
@@ -28,6 +28,17 @@ test "a restart resumes from the latest manifest, commits it again and clears aw
   expect again.resume_from == manifest_of(10)
   expect again.actions == [:commit(10), :delete(2), :delete(7), :delete(11)]
   expect again.aligner.latest_complete() == 10
+}
+
+test "the checkpoints that a restart keeps stay until newer ones push them out" {
+  var aligner = restart([manifest_of(5), manifest_of(2), manifest_of(8)], keep: 2).aligner
+  expect aligner.report(:saved("scan", 5, [])) == []
+  expect aligner.report(:save_failed("scan", 5)) fails :already_saved("scan", 5)
+
+  _ = aligner.report(:begin(0s))
+  _ = aligner.report(:marker_arrived(Input { stage: "count", from: "scan" }, 9))
+  for stage in stages { _ = aligner.report(:saved(stage.name, 9, [])) }
+  expect aligner.report(:manifest_stored(9)) == [:commit(9), :delete(5)]
 }
 
 test "snapshots with no manifest aren't a place to resume" {

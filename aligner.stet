@@ -146,8 +146,20 @@ export fn Aligner.report(edit self, event: Event) -> List<Action> fails Refusal 
   // A panic would close the caller's handle, with its inputs still paused.
   claim never panics
 
-  // A refused event changes nothing.
+  // **Refusals.** An event is refused for just these reasons, and then it changes nothing.
+  spec refusal = (old self).reason_to_refuse(event)
+
+  claim if fails reason { refusal == reason } else { refusal is none }
   claim if fails { identical(self, Aligner { ..old self, history: @history }) }
+
+  // Nothing from outside the pipeline is accepted.
+  claim if succeeds {
+    match event {
+      :saved(stage, _, _) | :save_failed(stage, _) => @topology.has_stage(stage)
+      :marker_arrived(input, _) | :input_ended(input) => @topology.has_input(input)
+      :begin(_) | :tick(_) | :manifest_stored(_) => true
+    }
+  }
 
   // **Alignment.** A stage saves only after the same marker has arrived on all its live inputs.
   claim if succeeds {
@@ -262,13 +274,17 @@ export fn Aligner.report(edit self, event: Event) -> List<Action> fails Refusal 
         == ((old self).deadline() is some(deadline) and now >= deadline)
   }
 
-  // An input is live until it's reported as ended. The stages and the settings never change.
+  // An input is live until it's reported as ended. The stages, inputs and settings never change.
   claim every input: Input {
     @topology.is_live(input) == ((old @topology).is_live(input) and event != :input_ended(input))
   }
 
   claim every stage: Text {
     @topology.has_stage(stage) == (old @topology).has_stage(stage)
+  }
+
+  claim every input: Input {
+    @topology.has_input(input) == (old @topology).has_input(input)
   }
 
   claim @retention.limit == old @retention.limit and @timeout == old @timeout
@@ -284,6 +300,49 @@ export fn Aligner.report(edit self, event: Event) -> List<Action> fails Refusal 
     :save_failed(stage, checkpoint) => @save_failed(stage, checkpoint)
     :manifest_stored(checkpoint) => @manifest_stored(checkpoint)
   }
+}
+
+spec fn Aligner.reason_to_refuse(self, event: Event) -> Refusal? {
+  match event {
+    :begin(_) if @round is not none => :busy(@last_begun)
+    :begin(_) if @last_begun == u64.max_value() => :out_of_numbers
+
+    :saved(stage, _, _) | :save_failed(stage, _) if not @topology.has_stage(stage) =>
+      :unknown_stage(stage)
+    :marker_arrived(input, _) | :input_ended(input) if not @topology.has_input(input) =>
+      :unknown_input(input)
+    :marker_arrived(input, _) if not @topology.is_live(input) => :marker_after_end(input)
+    :marker_arrived(_, number) | :saved(_, number, _) | :save_failed(_, number)
+      if number == 0 or number > @last_begun => :not_begun(number)
+
+    :marker_arrived(input, number) if @is_aligning(input.from, number) =>
+      :not_told_to_save(input.from, number)
+    :saved(stage, number, _) if @is_aligning(stage, number) => :not_told_to_save(stage, number)
+    :saved(stage, number, positions)
+      if @snapshot(stage, number) is some(first) and first != positions =>
+        :already_saved(stage, number)
+    :save_failed(stage, number) if @has_manifest(number) => :already_saved(stage, number)
+    :manifest_stored(number) if not @has_manifest(number) => :no_manifest(number)
+    else => none
+  }
+}
+
+// Whether this checkpoint is under way, and the stage is still to be told to save it.
+spec fn Aligner.is_aligning(self, stage: Str, checkpoint: Checkpoint) -> Bool {
+  @round is some(round) and round.checkpoint == checkpoint and not round.is_aligned(stage)
+}
+
+// The positions that a stage has saved for this checkpoint, if it's under way.
+spec fn Aligner.snapshot(self, stage: Str, checkpoint: Checkpoint) -> List<Position>? {
+  if @round is some(round) and round.checkpoint == checkpoint {
+    round.saved.get(stage)
+  } else {
+    none
+  }
+}
+
+spec fn Aligner.has_manifest(self, checkpoint: Checkpoint) -> Bool {
+  @is_storing(checkpoint) or @retention.kept.has(checkpoint)
 }
 
 spec fn Aligner.was_saved_everywhere(self, checkpoint: Checkpoint) -> Bool {

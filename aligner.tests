@@ -43,6 +43,25 @@ fn Aligner.complete(edit self, checkpoint: Checkpoint) -> List<Action> {
   @report(:manifest_stored(checkpoint))
 }
 
+fn Aligner.refusal_of(edit self, event: Event) -> Refusal? {
+  _ = @report(event) catch refusal { return refusal }
+  none
+}
+
+fn Aligner.expect_strangers_refused(edit self) {
+  for checkpoint in u64(0)..=3 {
+    expect @refusal_of(:saved("west", checkpoint, [])) == :unknown_stage("west")
+    expect @refusal_of(:save_failed("west", checkpoint)) == :unknown_stage("west")
+
+    // An unknown sender, an unknown reader, and two stages with no stream in that direction.
+    for (stage, from) in [("count", "west"), ("west", "north"), ("north", "count")] {
+      input = Input { stage, from }
+      expect @refusal_of(:marker_arrived(input, checkpoint)) == :unknown_input(input)
+      expect @refusal_of(:input_ended(input)) == :unknown_input(input)
+    }
+  }
+}
+
 test "a checkpoint begins at the sources, and only one is under way at a time" {
   var aligner = fresh()
   expect aligner.report(:begin(0s)) == [:save("north", 1), :save("south", 1)]
@@ -100,6 +119,27 @@ test "a snapshot that nobody asked for is refused" {
   expect aligner.report(:saved("count", 1, [])) fails :not_told_to_save("count", 1)
   expect aligner.report(:saved("north", 2, [])) fails :not_begun(2)
   expect aligner.report(:saved("west", 1, [])) fails :unknown_stage("west")
+}
+
+test "a report about a stage or an input that doesn't exist is refused, and disturbs nothing" {
+  var aligner = fresh()
+  _ = aligner.complete(1)
+  aligner.expect_strangers_refused()
+
+  _ = aligner.report(:begin(0s))
+  _ = aligner.report(:marker_arrived(from_north, 2))
+  aligner.expect_strangers_refused()
+  expect aligner.report(:marker_arrived(from_south, 2)) == [:save("count", 2), :resume(from_north)]
+
+  aligner.save_everywhere(2)
+  aligner.expect_strangers_refused()
+  expect aligner.report(:manifest_stored(2)) == [:commit(2), :delete(1)]
+}
+
+test "a failed save of a checkpoint that hasn't begun is refused" {
+  var aligner = begun()
+  expect aligner.report(:save_failed("north", 0)) fails :not_begun(0)
+  expect aligner.report(:save_failed("north", 2)) fails :not_begun(2)
 }
 
 test "a snapshot may be reported again, but not with other positions" {

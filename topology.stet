@@ -64,8 +64,11 @@ pub fn Topology.is_live(self, input: Input) -> Bool {
   @senders.get(input.stage) is some(senders) and senders.has(input.from)
 }
 
+pub spec fn Topology.has_input(self, input: Input) -> Bool { @is_live(input) or @ended.has(input) }
+
 pub spec fn Topology.matches(self, stages: [Stage]) -> Bool {
-  every name: Text { @has_stage(name) == stages.any(stage => stage.name == name) }
+  @ended.is_empty()
+    and every name: Text { @has_stage(name) == stages.any(stage => stage.name == name) }
     and every input: Input {
       @is_live(input)
         == stages.any(stage => stage.name == input.stage and stage.inputs.has(input.from))

@@ -26,9 +26,21 @@ pub type Aligner {
   last_begun: Checkpoint,
   // The checkpoint that's under way.
   round: Round? = none,
-  // Every event that has been reported. Only the claims use it, so it takes no memory.
+  // Every event that has been reported, and every action that `report` has returned. Only the
+  // claims use these, so they take no memory.
   history: ProofOnly<List<Event>> = proof_only([]),
+  told: ProofOnly<List<Action>> = proof_only([]),
 }
+  // **One snapshot.** A stage is told to save a checkpoint at most once. A second snapshot would
+  // take in records from behind the marker.
+  claim every stage: Text {
+    every checkpoint: Checkpoint { @told.count_of(:save(stage, checkpoint)) <= 1 }
+  }
+  claim every stage: Text {
+    every checkpoint: Checkpoint {
+      if @told.has(:save(stage, checkpoint)) { @is_past_alignment(stage, checkpoint) }
+    }
+  }
   // The round covers every stage, and counts no marker or snapshot that wasn't reported.
   claim if @round is some(round) {
     every input: Input {
@@ -78,7 +90,7 @@ export fn start(stages: [Stage], settings: Settings, stored: Stored) -> Start
   }
 
   claim if succeeds {
-    result.aligner.round is none and result.aligner.history == []
+    result.aligner.round is none and result.aligner.history == [] and result.aligner.told == []
   }
 
   // It commits that checkpoint, and otherwise only deletes ones that can be spared.
@@ -289,8 +301,28 @@ export fn Aligner.report(edit self, event: Event) -> List<Action> fails Refusal 
 
   claim @retention.limit == old @retention.limit and @timeout == old @timeout
   claim @history == old @history + [event]
+  claim if succeeds { @told == old @told + result }
 
   @history = proof_only(@history + [event])
+  actions = @answer(event)
+  @told = proof_only(@told + actions)
+  actions
+}
+
+fn Aligner.answer(edit self, event: Event) -> List<Action> fails Refusal {
+  proved require @history.has(event)
+  claim if succeeds {
+    every stage: Text {
+      every checkpoint: Checkpoint {
+        if result.has(:save(stage, checkpoint)) {
+          result.count_of(:save(stage, checkpoint)) == 1
+            and not (old self).is_past_alignment(stage, checkpoint)
+            and @is_past_alignment(stage, checkpoint)
+        }
+      }
+    }
+  }
+
   match event {
     :begin(now) => @begin(now)
     :tick(now) => @tick(now)
@@ -330,6 +362,10 @@ spec fn Aligner.reason_to_refuse(self, event: Event) -> Refusal? {
 // Whether this checkpoint is under way, and the stage is still to be told to save it.
 spec fn Aligner.is_aligning(self, stage: Str, checkpoint: Checkpoint) -> Bool {
   @round is some(round) and round.checkpoint == checkpoint and not round.is_aligned(stage)
+}
+
+spec fn Aligner.is_past_alignment(self, stage: Str, checkpoint: Checkpoint) -> Bool {
+  checkpoint <= @last_begun and not @is_aligning(stage, checkpoint)
 }
 
 // The positions that a stage has saved for this checkpoint, if it's under way.

@@ -248,6 +248,16 @@ test "a stage saves when the last input that it awaits ends" {
   expect aligner.report(:input_ended(from_south)) == []
 }
 
+test "a stage that was told to save isn't told again when its inputs end" {
+  var aligner = begun()
+  aligner.deliver_markers(1)
+  for stage in depots[..each(0..=depots.size)] { _ = aligner.report(:saved(stage.name, 1, [])) }
+
+  for input in [from_north, from_south, from_count] {
+    expect aligner.report(:input_ended(input)) == []
+  }
+}
+
 test "later checkpoints don't wait for an input that has ended" {
   var aligner = fresh()
   expect aligner.report(:input_ended(from_south)) == []

@@ -54,8 +54,17 @@ pub fn Round.new(checkpoint: Checkpoint, deadline: Duration, topology: Topology)
 
 // Tells the stages that have no marker to wait for to save.
 pub fn Round.first_saves(self) -> List<Action> {
+  claim every action in result { action is :save(_, checkpoint) and checkpoint == @checkpoint }
+  claim every stage: Text {
+    result.count_of(:save(stage, @checkpoint)) == Int(@is_aligned(stage))
+  }
+
   var actions = List<Action>()
   for stage, gate in @gates {
+    invariant every name: Text {
+      actions.count_of(:save(name, @checkpoint)) == Int(@is_aligned(name) and not _rest.has(name))
+    }
+
     if gate.awaited.is_empty() { actions.push(:save(stage, @checkpoint)) }
   }
 

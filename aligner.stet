@@ -41,6 +41,8 @@ pub type Aligner {
       if @told.has(:save(stage, checkpoint)) { @is_past_alignment(stage, checkpoint) }
     }
   }
+  // With no stages, no snapshot would ever bring the manifest.
+  claim not @topology.senders.is_empty()
   // The round covers every stage, and counts no marker or snapshot that wasn't reported.
   claim if @round is some(round) {
     every input: Input {
@@ -55,6 +57,12 @@ pub type Aligner {
   claim if @round is some(round) {
     every stage, positions in round.saved {
       @history.has(:saved(stage, round.checkpoint, positions))
+    }
+  }
+  // It never waits for an input that has ended.
+  claim if @round is some(round) {
+    every input: Input {
+      if round.awaits(input) { @topology.is_live(input) }
     }
   }
   // The round has a higher number than any complete checkpoint.
@@ -182,6 +190,39 @@ export fn Aligner.report(edit self, event: Event) -> List<Action> fails Refusal 
         }
       }
     }
+  }
+
+  // **Progress.** A checkpoint awaits each live input, until its marker comes or it ends.
+  claim if succeeds and @round is not none {
+    every input: Input {
+      @awaits(input)
+        == (@topology.is_live(input)
+          and event != :marker_arrived(input, @last_begun)
+          and (event is :begin(_) or (old self).awaits(input)))
+    }
+  }
+
+  // A stage is told to save as soon as it awaits nothing.
+  claim if succeeds and @round is some(round) {
+    every stage: Text {
+      result.has(:save(stage, round.checkpoint))
+        == (round.is_aligned(stage) and not (old self).is_past_alignment(stage, round.checkpoint))
+    }
+  }
+
+  // Each snapshot is counted, and is never replaced or forgotten.
+  claim if succeeds and @round is some(round) {
+    every stage: Text {
+      round.saved.get(stage)
+        == ((old self).snapshot(stage, round.checkpoint)
+          else reported_positions(event, stage, round.checkpoint))
+    }
+  }
+
+  // The last one brings the manifest, and nothing else does.
+  claim if succeeds {
+    result.any(action => action is :store_manifest(_))
+      == (@is_storing(@last_begun) and not (old self).is_storing(@last_begun))
   }
 
   // **Commit.** Output is committed only for a checkpoint that every stage has saved, and whose
@@ -364,6 +405,11 @@ spec fn Aligner.is_aligning(self, stage: Str, checkpoint: Checkpoint) -> Bool {
   @round is some(round) and round.checkpoint == checkpoint and not round.is_aligned(stage)
 }
 
+spec fn reported_positions(event: Event, stage: Str, checkpoint: Checkpoint) -> List<Position>? {
+  :saved(who, number, positions) = event else return none
+  if who == stage and number == checkpoint { positions } else { none }
+}
+
 spec fn Aligner.is_past_alignment(self, stage: Str, checkpoint: Checkpoint) -> Bool {
   checkpoint <= @last_begun and not @is_aligning(stage, checkpoint)
 }
@@ -403,6 +449,8 @@ spec fn Aligner.can_spare(self, checkpoint: Checkpoint) -> Bool {
     and not @retention.kept.has(checkpoint)
     and @latest_complete() != checkpoint
 }
+
+spec fn Aligner.awaits(self, input: Input) -> Bool { @round is some(round) and round.awaits(input) }
 
 spec fn Aligner.is_paused(self, input: Input) -> Bool {
   @round is some(round) and round.is_paused(input)

@@ -21,6 +21,7 @@ pub type Round {
   claim every stage: Text {
     @gates.has(stage) == (@unsaved.has(stage) or @saved.has(stage))
   }
+  claim every stage in @unsaved { not @saved.has(stage) }
   claim every stage, gate in @gates {
     every input in gate.paused { input.stage == stage }
   }
@@ -83,10 +84,25 @@ pub fn Round.awaits(self, input: Input) -> Bool {
 
 // Whether the stage has been told to save.
 pub fn Round.is_aligned(self, stage: Str) -> Bool {
+  claim result
+    == (@has_stage(stage) and every input: Input {
+      if input.stage == stage { not @awaits(input) }
+    })
+
+  prove if @gates.get(stage) is some(gate) {
+    every from in gate.awaited { @awaits(Input { stage, from }) }
+  }
+
   @gates.get(stage) is some(gate) and gate.awaited.is_empty()
 }
 
-pub fn Round.is_fully_saved(self) -> Bool { @unsaved.is_empty() }
+pub fn Round.is_fully_saved(self) -> Bool {
+  claim result == every stage: Text {
+    if @has_stage(stage) { @saved.has(stage) }
+  }
+
+  @unsaved.is_empty()
+}
 
 // Pauses the input, unless its marker is the last one that its stage awaits, or a repeat.
 pub fn Round.add_marker(edit self, input: Input) -> List<Action> fails Refusal {

@@ -45,7 +45,7 @@ pub type Topology {
   claim every input in @ended { not @is_live(input) }
 
 pub fn Topology.new(stages: [Stage]) -> Topology fails BadPipeline {
-  claim if succeeds { result.matches(stages) }
+  claim if succeeds { result.matches(stages) and not result.senders.is_empty() }
 
   check(stages)
   var topology = Topology { senders: Map() }
@@ -55,6 +55,7 @@ pub fn Topology.new(stages: [Stage]) -> Topology fails BadPipeline {
     topology.senders[stage.name] = Set.of(stage.inputs)
   }
 
+  prove topology.has_stage(stages[0].name)
   topology
 }
 

@@ -157,6 +157,9 @@ export fn Aligner.deadline(self) -> Duration? {
     if @is_paused(input) { result is not none }
   }
 
+  // Nor does a checkpoint wait for a snapshot without one.
+  claim result == if @is_storing(@last_begun) { none } else { @round?.deadline }
+
   if @round is some(round) and not round.is_fully_saved() { round.deadline } else { none }
 }
 
@@ -325,6 +328,28 @@ export fn Aligner.report(edit self, event: Event) -> List<Action> fails Refusal 
     succeeds
       and result.any(action => action is :abandoned(_, _))
         == ((old self).deadline() is some(deadline) and now >= deadline)
+  }
+
+  // So does a failed save of the checkpoint that's under way, and nothing else does.
+  claim if succeeds and event is not :tick(_) {
+    result.any(action => action is :abandoned(_, _))
+      == (event is :save_failed(_, checkpoint) and (old @round)?.checkpoint == checkpoint)
+  }
+
+  // No checkpoint ends silently. It's committed, or else it's abandoned and deleted.
+  claim if succeeds and old @round is some(round) and @round is none {
+    result.has(:commit(round.checkpoint))
+      or (result.first() is some(:abandoned(checkpoint, _))
+        and checkpoint == round.checkpoint
+        and result.has(:delete(checkpoint)))
+  }
+
+  // **Beginning.** A checkpoint gets the next number and the full timeout, and neither changes.
+  claim if succeeds and event is :begin(now) {
+    @last_begun == old @last_begun + 1 and @deadline() == now + @timeout
+  } else {
+    @last_begun == old @last_begun
+      and (@round is none or @round?.deadline == (old @round)?.deadline)
   }
 
   // An input is live until it's reported as ended. The stages, inputs and settings never change.

@@ -204,6 +204,14 @@ test "a slow checkpoint is abandoned at its deadline, and its paused inputs resu
   expect aligner.report(:tick(16s)) == []
 }
 
+test "a timeout that's as good as forever doesn't wrap around" {
+  forever = Duration.from_ms(Int.max_value())
+  var aligner = start(depots, Settings { timeout: forever }, Stored {}).aligner
+  _ = aligner.report(:begin(24h))
+  expect aligner.deadline() == forever
+  expect aligner.report(:tick(48h)) == []
+}
+
 test "a failed save abandons the checkpoint, and the one before it stays" {
   var aligner = fresh()
   _ = aligner.complete(1)

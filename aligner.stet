@@ -65,6 +65,14 @@ pub type Aligner {
       if round.awaits(input) { @topology.is_live(input) }
     }
   }
+  // No stage waits for a marker that it can't read, or can read past one before it saves.
+  claim if @round is some(round) {
+    every input: Input {
+      if @topology.is_live(input) {
+        round.is_paused(input) == (not round.awaits(input) and not round.is_aligned(input.stage))
+      }
+    }
+  }
   // The round has a higher number than any complete checkpoint.
   claim every checkpoint in @retention.kept { checkpoint <= @last_begun }
   claim if @round is some(round) {
@@ -222,10 +230,9 @@ export fn Aligner.report(edit self, event: Event) -> List<Action> fails Refusal 
     }
   }
 
-  // The last one brings the manifest, and nothing else does.
-  claim if succeeds {
-    result.any(action => action is :store_manifest(_))
-      == (@is_storing(@last_begun) and not (old self).is_storing(@last_begun))
+  // The last one brings the manifest.
+  claim if @is_storing(@last_begun) and not (old self).is_storing(@last_begun) {
+    succeeds and result is [:store_manifest(_)]
   }
 
   // **Commit.** Output is committed only for a checkpoint that every stage has saved, and whose
@@ -240,11 +247,13 @@ export fn Aligner.report(edit self, event: Event) -> List<Action> fails Refusal 
     }
   }
 
-  // A manifest has every stage, with the positions that it reported for that checkpoint.
+  // A manifest comes once. It has every stage, with the positions that it reported.
   claim if succeeds {
     every action in result {
       if action is :store_manifest(manifest) {
-        @is_faithful(manifest) and @is_storing(manifest.checkpoint)
+        @is_faithful(manifest)
+          and @is_storing(manifest.checkpoint)
+          and not (old self).is_storing(manifest.checkpoint)
       }
     }
   }
@@ -313,6 +322,19 @@ export fn Aligner.report(edit self, event: Event) -> List<Action> fails Refusal 
   claim if succeeds {
     every input: Input {
       if result.has(:resume(input)) { ends_alignment(result[0], input.stage) }
+    }
+  }
+
+  // A stage that's told to save gets all its inputs back, and only a paused input is resumed.
+  claim if succeeds {
+    every input: Input {
+      if result.has(:save(input.stage, @last_begun)) { not @is_paused(input) }
+    }
+  }
+
+  claim if succeeds {
+    every input: Input {
+      if result.has(:resume(input)) { (old self).is_paused(input) and not @is_paused(input) }
     }
   }
 

@@ -34,6 +34,7 @@ pub fn Round.new(checkpoint: Checkpoint, deadline: Duration, topology: Topology)
   claim every input: Input { result.awaits(input) == topology.is_live(input) }
   claim every stage: Text { result.has_stage(stage) == topology.has_stage(stage) }
   claim result.saved.is_empty()
+  claim result.unsaved.is_empty() == topology.senders.is_empty()
   claim every input: Input { not result.is_paused(input) }
 
   var gates = Map<Text, Gate>()
@@ -144,10 +145,9 @@ pub fn Round.add_snapshot(edit self, stage: Str, positions: [Position]) -> List<
 
 // Returns what the pipeline has to do if this checkpoint is given up.
 pub fn Round.abandonment(self, reason: Reason) -> List<Action> {
-  claim result.first() is some(:abandoned(_, _))
-  claim every input: Input {
-    if @is_paused(input) { result.has(:resume(input)) }
-  }
+  claim result.first() is some(:abandoned(checkpoint, _)) and checkpoint == @checkpoint
+  claim result.has(:delete(@checkpoint))
+  claim every input: Input { result.has(:resume(input)) == @is_paused(input) }
 
   claim every action in result {
     action is :abandoned(_, _) | :resume(_) or action == :delete(@checkpoint)
@@ -156,7 +156,7 @@ pub fn Round.abandonment(self, reason: Reason) -> List<Action> {
   var actions: List<Action> = [:abandoned(@checkpoint, reason)]
   for _, gate in @gates {
     invariant every input: Input {
-      if @is_paused(input) and not _rest.has(input.stage) { actions.has(:resume(input)) }
+      actions.has(:resume(input)) == (@is_paused(input) and not _rest.has(input.stage))
     }
 
     actions += gate.resumes()

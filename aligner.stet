@@ -101,6 +101,10 @@ export fn start(stages: [Stage], settings: Settings, stored: Stored) -> Start
 
   // **Restart.** It resumes from the stored manifest with the highest number, if there is one.
   claim if succeeds { stored.resumes_from(result.resume_from) }
+  claim if succeeds and result.resume_from is some(manifest) {
+    stored.is_usable(manifest, result.aligner.topology)
+  }
+
   claim if succeeds {
     result.aligner.latest_complete() == result.resume_from?.checkpoint
   }

@@ -35,16 +35,32 @@ pub CannotResume is Shown {
 pub fn Stored.resume_point(self, topology: Topology) -> Manifest? fails CannotResume {
   claim if succeeds { @resumes_from(result) }
 
+  // It fails exactly when the latest manifest doesn't fit the stages, or another contradicts it.
+  claim if succeeds and result is some(manifest) { @is_usable(manifest, topology) }
+  claim if fails {
+    any manifest in @manifests {
+      @resumes_from(manifest) and not @is_usable(manifest, topology)
+    }
+  }
+
   latest = try @manifests.max_by(manifest => manifest.checkpoint)
   if @manifests.any(other => other.checkpoint == latest.checkpoint and other != latest) {
     fail :conflicting_manifests(latest.checkpoint)
   }
 
   for stage, _ in topology.senders {
+    invariant every name: Text {
+      if topology.has_stage(name) and not _rest.has(name) { latest.positions.has(name) }
+    }
+
     if not latest.positions.has(stage) { fail :stage_added(stage) }
   }
 
   for stage, _ in latest.positions {
+    invariant every name: Text {
+      if latest.positions.has(name) and not _rest.has(name) { topology.has_stage(name) }
+    }
+
     if not topology.has_stage(stage) { fail :stage_removed(stage) }
   }
 
@@ -54,6 +70,11 @@ pub fn Stored.resume_point(self, topology: Topology) -> Manifest? fails CannotRe
 pub spec fn Stored.resumes_from(self, point: Manifest?) -> Bool {
   latest = point else return @manifests.is_empty()
   @manifests.has(latest) and every other in @manifests { other.checkpoint <= latest.checkpoint }
+}
+
+pub spec fn Stored.is_usable(self, manifest: Manifest, topology: Topology) -> Bool {
+  every stage: Text { manifest.positions.has(stage) == topology.has_stage(stage) }
+    and every other in @manifests { other.checkpoint != manifest.checkpoint or other == manifest }
 }
 
 // Whether these checkpoints all have manifests, and leave one out only for `count` later ones.

@@ -29,3 +29,28 @@ test "a cycle is refused, and a diamond isn't one" {
   expect Topology([stage("a"), stage("b", ["a", "c"]), stage("c", ["b"])]) fails :cycle([_, _])
   _ = Topology([stage("a"), stage("b", ["a"]), stage("c", ["a"]), stage("d", ["b", "c"])])
 }
+
+test "of all pipelines with three stages, just those with a cycle are refused" {
+  names: List<Text> = ["a", "b", "c"]
+  var inputs = Map<Text, List<Text>>()
+  for name in names {
+    inputs[name] = []
+    for from in names {
+      if each(false, true) { inputs[name].push(from) }
+    }
+  }
+
+  // Markers spread from the sources, and reach every stage unless there's a cycle.
+  var reached = List<Text>()
+  for _ in names {
+    reached = names.filter(name => inputs[name].all(from => reached.has(from)))
+  }
+
+  _ = Topology(names.map(name => stage(name, inputs[name]))) catch :cycle(cycle) {
+    expect reached != names and not cycle.is_empty()
+    for at, name in cycle { expect inputs[name].has(cycle[(at + 1) % cycle.size]) }
+    return
+  }
+
+  expect reached == names
+}

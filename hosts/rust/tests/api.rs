@@ -1,7 +1,9 @@
 //! Calls the library directly, as a pipeline's own code would.
 
 use stet_aligner::stet::{Error, Micros};
-use stet_aligner::{start, Action, Aligner, Event, Input, Refusal, Settings, Stage, Stored};
+use stet_aligner::{
+    start, Action, Aligner, Event, Input, Manifest, Position, Refusal, Settings, Stage, Stored,
+};
 
 const SETTINGS: Settings = Settings { timeout: Micros(10_000_000), keep: 1 };
 
@@ -65,6 +67,41 @@ fn a_wide_shuffle_completes() {
             .unwrap();
     }
     assert_eq!(aligner.report(&Event::ManifestStored(1)).unwrap(), [Action::Commit(1)]);
+}
+
+/// A manifest that could be written but not read would leave a pipeline unable to restart.
+#[test]
+fn a_long_chain_restarts_from_its_large_manifest() {
+    let mut stages = vec![stage("0", &[])];
+    stages.extend((1..100_000).map(|n| stage(&n.to_string(), &[&(n - 1).to_string()])));
+    let mut aligner = begun(&stages);
+
+    let mut actions = Vec::new();
+    for Stage { name, inputs } in &stages {
+        for from in inputs {
+            aligner.report(&marker(name, from, 1)).unwrap();
+        }
+        let positions =
+            vec![Position { partition: format!("dépôt \"{name}\""), offset: u64::MAX }];
+        let saved = Event::Saved { stage: name.clone(), checkpoint: 1, positions };
+        actions = aligner.report(&saved).unwrap();
+    }
+
+    let [Action::StoreManifest(manifest)] = &actions[..] else { panic!("no manifest") };
+    let manifests = vec![Manifest::decode(manifest.encode().unwrap().as_bytes()).unwrap()];
+    let restart = start(&stages, &SETTINGS, &Stored { manifests, checkpoints: vec![1] }).unwrap();
+    assert!(restart.resume_from.as_ref() == Some(manifest));
+    assert_eq!(restart.actions, [Action::Commit(1)]);
+}
+
+#[test]
+fn a_time_that_is_out_of_range_is_rejected_and_the_checkpoint_goes_on() {
+    let mut aligner = begun(&depots());
+    let tick = Event::Tick { now: Micros(i64::MAX) };
+    assert!(matches!(aligner.report(&tick), Err(Error::Call(_))));
+
+    let actions = aligner.report(&marker("count", "north", 1)).unwrap();
+    assert_eq!(actions, [Action::Pause(input("count", "north"))]);
 }
 
 #[test]

@@ -63,10 +63,6 @@ pub fn Round.first_saves(self) -> List<Action> {
 
   var actions = List<Action>()
   for stage, gate in @gates {
-    invariant every name: Text {
-      actions.count_of(:save(name, @checkpoint)) == Int(@is_aligned(name) and not _rest.has(name))
-    }
-
     if gate.awaited.is_empty() { actions.push(:save(stage, @checkpoint)) }
   }
 

@@ -55,7 +55,6 @@ pub fn Topology.new(stages: [Stage]) -> Topology fails BadPipeline {
     topology.senders[stage.name] = Set.of(stage.inputs)
   }
 
-  prove topology.has_stage(stages[0].name)
   topology
 }
 

@@ -14,14 +14,18 @@
 1. A stage saves only after the same marker has arrived on all its live inputs.
 2. Output is committed only for a checkpoint that every stage has saved, and that a restart would find.
 3. Abandoning a checkpoint resumes every paused input.
-4. The latest complete checkpoint is never deleted.
+4. The latest complete checkpoint is never deleted, nor any other of the latest `keep`.
 5. An input whose marker came early stays paused until its stage saves or the checkpoint is abandoned.
 6. A restart resumes from the latest complete checkpoint, so no parcel is lost or counted twice.
+7. In a run, a stage is told to save a checkpoint at most once.
+8. An event that names an unknown stage or input is refused, and a refused event changes nothing.
 
 ## Other rules
 - The library numbers the checkpoints, going on from the highest number in storage, or from 1. So a
   restart can reuse the number of an abandoned checkpoint of which nothing is left.
 - A pipeline has no cycles, and at most one stream from one stage to another.
+- Until every stage has saved, `SaveFailed` from any stage abandons the checkpoint, even if that stage
+  wasn't yet told to save, or had reported `Saved`.
 - Once every stage has saved, a checkpoint has no deadline and `SaveFailed` is refused, since its
   manifest may already be in storage.
 - Only a tick enforces the deadline, so a late checkpoint that finishes before one still counts.

@@ -84,30 +84,45 @@ parcels to a ledger. With the crate built, crash it and then let it finish:
 `test/hosts.sh` builds the crate and runs the Rust tests.
 
 ## What's proved
-These hold for any stages and any events, in any order. The claims are on `start` and `report`, in
-[aligner.stet](aligner.stet).
-- A stage is told to save only after that marker was reported on all its live inputs.
-- A run commits a new checkpoint only after every stage reported saving it and its manifest was
-  reported stored. The manifest has every stage, with the positions that it reported.
-- An awaited marker that's accepted either pauses its input or has its stage save. The input resumes
-  only after the stage is told to save or the checkpoint is abandoned.
-- Abandoning a checkpoint resumes every paused input. While any input is paused there's a deadline,
-  and a tick abandons the checkpoint exactly when that has come.
-- The latest complete checkpoint is never deleted, nor one that may yet complete.
-- A restart that succeeds resumes from the highest-numbered manifest that it's given, and commits
-  that checkpoint and no other.
-- A refused event changes nothing, and no event makes the library panic.
+These hold for any stages and any events, in any order. The claims are on `Aligner`, `start` and
+`report`, in [aligner.stet](aligner.stet).
+- **Saving.** A stage is told to save only after that marker was reported on all its live inputs,
+  and as soon as it has been, if the checkpoint is still under way. In a run, it's told to save each
+  checkpoint at most once.
+- **Pausing.** A live input is paused exactly while its marker has come and its stage awaits
+  another. It resumes only after the stage is told to save or the checkpoint is abandoned, and a
+  stage that's told to save has no input left paused.
+- **Committing.** The last stage's snapshot brings the manifest, which has every stage, with the
+  positions that were first accepted from it. A run commits a new checkpoint exactly when that
+  manifest is first reported stored.
+- **Abandoning.** Abandoning a checkpoint resumes every paused input, and deletes that checkpoint.
+  Until every stage has saved, a failed save abandons it, and so does a tick once the timeout has
+  passed since its `Begin`. Nothing else does. While any input is paused there's a deadline.
+- **Deleting.** The latest `keep` complete checkpoints are never deleted, however late a report
+  comes, and nor is one that may yet complete. An older one is deleted when a commit pushes it out.
+- **Restarting.** A restart that succeeds resumes from the highest-numbered manifest that it's
+  given, which has just the pipeline's stages and isn't contradicted by another. It commits that
+  checkpoint and no other, keeps the latest `keep` complete ones, deletes the rest, and uses no
+  number that's in storage again.
+- **Refusing.** An event is refused exactly when `reason_to_refuse` lists a reason, and with that
+  reason. One that names an unknown stage or input is always refused. A refused event changes
+  nothing, and no event makes the library panic.
+
+The proofs stop at the actions that one run returns. They don't cover the Rust binding or the sample
+pipeline. The library believes what it's told: it can't know that a snapshot is really durable, that
+a restart was given all that's in storage, or that the pipeline did as it said.
+
+## What's checked at run time
+A timeout has to be positive, `keep` from 1 to 2^56, and any time within about 36,000 years. Any
+other value, such as `Duration::MAX`, gets `Error::Call`.
 
 ## What's only tested
-- That checkpoints make progress: fair events and restarts are accepted, each stage is told to save
-  once, and the last snapshot brings a manifest.
-- That the deadline follows the timeout, a failed save abandons its checkpoint, and old snapshots do
-  get deleted.
-- Refusing cycles, and manifests that are damaged or don't fit the stages. Writing and reading
-  manifests.
 - That every parcel is committed exactly once. That's tested on random simulated pipelines with
   delays, failed saves and crashes, and by killing the Rust pipeline.
-- Size. With a million streams, a checkpoint took about a second of the library's time.
-
-The library believes what it's told. It can't know that a snapshot is really durable, or that the
-pipeline did as it said.
+- The rest of each answer: the order of its actions, that there are no extra ones, the reason in
+  `Abandoned`, and the `Delete` for a late report about a deleted checkpoint. Answers to random
+  events are compared with [a plain model](tests/model.tests).
+- That `start` accepts good stages and storage, and refuses cycles and other bad lists of stages.
+- Writing and reading manifests, and refusing damaged ones.
+- Size. With a million streams, a checkpoint took about a second of the library's time. A chain of
+  100,000 stages restarts from its manifest.

@@ -1,0 +1,36 @@
+//! A pipeline that keeps a long history mustn't be much slower than one that throws it away.
+
+use std::time::{Duration, Instant};
+use stet_aligner::{start, stet::Micros, Event, Manifest, Settings, Stage, Stored};
+
+/// About twelve days of checkpoints, at one a second.
+const HISTORY: u64 = 1_000_000;
+
+fn timed<T>(work: impl FnOnce() -> T) -> (T, Duration) {
+    let clock = Instant::now();
+    (work(), clock.elapsed())
+}
+
+/// Returns the time that a restart takes, and the best time for a checkpoint after it.
+fn times(stored: &Stored, keep: usize) -> (Duration, Duration) {
+    let stages = [Stage { name: "scan".into(), inputs: vec![] }];
+    let settings = Settings { timeout: Micros(1), keep };
+    let (mut aligner, restart) = timed(|| start(&stages, &settings, stored).unwrap().aligner);
+
+    let checkpoints = (HISTORY + 1..HISTORY + 1000).map(|checkpoint| {
+        let saved = Event::Saved { stage: "scan".into(), checkpoint, positions: vec![] };
+        let events = [Event::Begin { now: Micros(0) }, saved, Event::ManifestStored(checkpoint)];
+        timed(|| events.map(|event| aligner.report(&event).unwrap())).1
+    });
+    (restart, checkpoints.min().unwrap())
+}
+
+#[test]
+fn keeping_a_long_history_slows_neither_a_restart_nor_a_checkpoint() {
+    let manifest =
+        |checkpoint| Manifest { checkpoint, positions: [("scan".into(), vec![])].into() };
+    let stored = Stored { manifests: (1..=HISTORY).map(manifest).collect(), checkpoints: vec![] };
+
+    let (short, long) = (times(&stored, 1), times(&stored, HISTORY as usize));
+    assert!(long.0 < short.0 * 10 && long.1 < short.1 * 10, "{long:?}, against {short:?}");
+}

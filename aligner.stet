@@ -74,9 +74,9 @@ pub type Aligner {
     }
   }
   // The round has a higher number than any complete checkpoint.
-  claim every checkpoint in @retention.kept { checkpoint <= @last_begun }
+  claim every checkpoint in @retention.kept() { checkpoint <= @last_begun }
   claim if @round is some(round) {
-    round.checkpoint == @last_begun and not @retention.kept.has(round.checkpoint)
+    round.checkpoint == @last_begun and not @retention.kept().has(round.checkpoint)
   }
 
 pub data Start {
@@ -130,14 +130,14 @@ export fn start(stages: [Stage], settings: Settings, stored: Stored) -> Start
 
   // It keeps the latest complete checkpoints. The rest is deleted, and no number is used again.
   claim if succeeds {
-    stored.are_latest(result.aligner.retention.kept, settings.keep)
+    stored.are_latest(result.aligner.retention.kept(), settings.keep)
   }
 
   claim if succeeds {
     every checkpoint: Checkpoint {
       if stored.has(checkpoint) {
         checkpoint <= result.aligner.last_begun
-          and (result.aligner.retention.kept.has(checkpoint)
+          and (result.aligner.retention.kept().has(checkpoint)
             or result.actions.has(:delete(checkpoint)))
       }
     }
@@ -151,7 +151,7 @@ export fn start(stages: [Stage], settings: Settings, stored: Stored) -> Start
   var actions = List<Action>()
   if resume_from is some(manifest) { actions.push(:commit(manifest.checkpoint)) }
   for checkpoint in found {
-    if not retention.kept.has(checkpoint) { actions.push(:delete(checkpoint)) }
+    if not retention.keeps(checkpoint) { actions.push(:delete(checkpoint)) }
   }
 
   last_begun = found.last() else 0
@@ -159,7 +159,7 @@ export fn start(stages: [Stage], settings: Settings, stored: Stored) -> Start
   Start { aligner, resume_from, actions }
 }
 
-export fn Aligner.latest_complete(self) -> Checkpoint? { @retention.kept.last() }
+export fn Aligner.latest_complete(self) -> Checkpoint? { @retention.latest() }
 
 // Returns the time from which a `tick` would abandon the checkpoint that's under way. There's none
 // once its manifest has been handed out, since a restart might find that and need its snapshots.
@@ -274,20 +274,20 @@ export fn Aligner.report(edit self, event: Event) -> List<Action> fails Refusal 
   }
 
   // Only a commit changes what's kept. It adds its checkpoint, and drops the oldest if it has to.
-  spec kept_before = old @retention.kept
+  spec kept_before = (old @retention).kept()
 
   claim if succeeds and event is :manifest_stored(checkpoint) and result.has(:commit(checkpoint)) {
-    @retention.kept
+    @retention.kept()
       == (if kept_before.size < @retention.limit { kept_before } else { kept_before[1..] })
         + [checkpoint]
   } else {
-    @retention.kept == kept_before
+    @retention.kept() == kept_before
   }
 
   // A checkpoint that's no longer kept is deleted.
   claim if succeeds {
     every checkpoint in kept_before {
-      @retention.kept.has(checkpoint) or result.has(:delete(checkpoint))
+      @retention.kept().has(checkpoint) or result.has(:delete(checkpoint))
     }
   }
 
@@ -475,7 +475,7 @@ spec fn Aligner.snapshot(self, stage: Str, checkpoint: Checkpoint) -> List<Posit
 }
 
 spec fn Aligner.has_manifest(self, checkpoint: Checkpoint) -> Bool {
-  @is_storing(checkpoint) or @retention.kept.has(checkpoint)
+  @is_storing(checkpoint) or @retention.kept().has(checkpoint)
 }
 
 spec fn Aligner.was_saved_everywhere(self, checkpoint: Checkpoint) -> Bool {
@@ -497,7 +497,7 @@ spec fn Aligner.is_faithful(self, manifest: Manifest) -> Bool {
 spec fn Aligner.can_spare(self, checkpoint: Checkpoint) -> Bool {
   checkpoint <= @last_begun
     and @round?.checkpoint != checkpoint
-    and not @retention.kept.has(checkpoint)
+    and not @retention.kept().has(checkpoint)
     and @latest_complete() != checkpoint
 }
 
@@ -569,14 +569,14 @@ fn Aligner.saved(
   }
 
   // A slow snapshot can land after the rest of its checkpoint was deleted.
-  if @retention.kept.has(checkpoint) { [] } else { [:delete(checkpoint)] }
+  if @retention.keeps(checkpoint) { [] } else { [:delete(checkpoint)] }
 }
 
 fn Aligner.save_failed(edit self, stage: Str, checkpoint: Checkpoint) -> List<Action>
     fails Refusal {
   if not @topology.has_stage(stage) { fail :unknown_stage(stage) }
   @check_begun(checkpoint)
-  if @is_storing(checkpoint) or @retention.kept.has(checkpoint) {
+  if @is_storing(checkpoint) or @retention.keeps(checkpoint) {
     fail :already_saved(stage, checkpoint)
   }
 
@@ -591,7 +591,7 @@ fn Aligner.save_failed(edit self, stage: Str, checkpoint: Checkpoint) -> List<Ac
 
 // Output waits for the manifest, since without it a restart would produce that output again.
 fn Aligner.manifest_stored(edit self, checkpoint: Checkpoint) -> List<Action> fails Refusal {
-  if @retention.kept.has(checkpoint) { return [] }
+  if @retention.keeps(checkpoint) { return [] }
   if not @is_storing(checkpoint) { fail :no_manifest(checkpoint) }
 
   @round = none

@@ -1,31 +1,52 @@
 // Decides which complete checkpoints stay in storage.
 
+import cost
 import ./protocol { Action, Checkpoint }
 
 pub type KeepCount = Size where it >= 1, "has to be at least 1"
 
+// A pipeline may keep millions of checkpoints, so nothing may go through them all for each one.
+// This is enough for a binary search.
+const max_steps = 64
+
 pub type Retention {
   pub readonly limit: KeepCount,
   // The oldest comes first.
-  pub readonly kept: List<Checkpoint>,
+  checkpoints: List<Checkpoint>,
 }
-  claim @kept.size <= @limit and is_ascending(@kept)
+  claim @checkpoints.size <= @limit and is_ascending(@checkpoints)
 
 // Keeps the latest of the complete checkpoints, which are given oldest first.
 pub fn Retention.new(limit: KeepCount, complete: [Checkpoint]) -> Retention {
   proved require is_ascending(complete)
-  claim result.kept.last() == complete.last()
-  claim every checkpoint in result.kept { complete.has(checkpoint) }
+  claim result.kept().last() == complete.last()
+  claim every checkpoint in result.kept() { complete.has(checkpoint) }
 
-  Retention { limit, kept: complete.last_items(limit) }
+  Retention { limit, checkpoints: complete.last_items(limit) }
+}
+
+pub spec fn Retention.kept(self) -> [Checkpoint] { @checkpoints }
+
+pub fn Retention.latest(self) -> Checkpoint? {
+  claim result == @kept().last()
+
+  @checkpoints.last()
+}
+
+pub fn Retention.keeps(self, checkpoint: Checkpoint) -> Bool {
+  claim result == @kept().has(checkpoint)
+  claim cost.steps() <= max_steps
+
+  @checkpoints.has(checkpoint)
 }
 
 // Adds the latest complete checkpoint, and deletes the oldest if there are now too many.
 pub fn Retention.add(edit self, checkpoint: Checkpoint) -> List<Action> {
-  proved require every earlier in @kept { earlier < checkpoint }
+  proved require every earlier in @kept() { earlier < checkpoint }
+  claim cost.steps() <= max_steps
 
-  @kept.push(checkpoint)
-  if @kept.size > @limit { [:delete(@kept.remove(0))] } else { [] }
+  @checkpoints.push(checkpoint)
+  if @checkpoints.size > @limit { [:delete(@checkpoints.remove(0))] } else { [] }
 }
 
 pub spec fn is_ascending(checkpoints: [Checkpoint]) -> Bool {

@@ -12,9 +12,9 @@ const max_steps = 64
 pub type Retention {
   pub readonly limit: KeepCount,
   // The oldest comes first.
-  checkpoints: List<Checkpoint>,
+  checkpoints: Deque<Checkpoint>,
 }
-  claim @checkpoints.size <= @limit and is_ascending(@checkpoints)
+  claim @checkpoints.size <= @limit and is_ascending(@checkpoints.items())
 
 // Keeps the latest of the complete checkpoints, which are given oldest first.
 pub fn Retention.new(limit: KeepCount, complete: [Checkpoint]) -> Retention {
@@ -22,10 +22,10 @@ pub fn Retention.new(limit: KeepCount, complete: [Checkpoint]) -> Retention {
   claim result.kept().last() == complete.last()
   claim every checkpoint in result.kept() { complete.has(checkpoint) }
 
-  Retention { limit, checkpoints: complete.last_items(limit) }
+  Retention { limit, checkpoints: Deque.of(complete.last_items(limit)) }
 }
 
-pub spec fn Retention.kept(self) -> [Checkpoint] { @checkpoints }
+pub spec fn Retention.kept(self) -> [Checkpoint] { @checkpoints.items() }
 
 pub fn Retention.latest(self) -> Checkpoint? {
   claim result == @kept().last()
@@ -37,7 +37,8 @@ pub fn Retention.keeps(self, checkpoint: Checkpoint) -> Bool {
   claim result == @kept().has(checkpoint)
   claim cost.steps() <= max_steps
 
-  @checkpoints.has(checkpoint)
+  at = @checkpoints.size.partition_point(i => @checkpoints[i] < checkpoint)
+  @checkpoints.get(at) == checkpoint
 }
 
 // Adds the latest complete checkpoint, and deletes the oldest if there are now too many.
@@ -45,7 +46,7 @@ pub fn Retention.add(edit self, checkpoint: Checkpoint) -> List<Action> {
   proved require every earlier in @kept() { earlier < checkpoint }
   claim cost.steps() <= max_steps
 
-  @checkpoints.push(checkpoint)
+  @checkpoints.push_back(checkpoint)
   if @checkpoints.size > @limit { [:delete(@checkpoints.remove(0))] } else { [] }
 }
 

@@ -14,6 +14,11 @@ fn new_folder(name: &str) -> PathBuf {
     folder
 }
 
+fn plant(file: &Path, text: &str) {
+    fs::create_dir_all(file.parent().unwrap()).unwrap();
+    fs::write(file, text).unwrap();
+}
+
 fn parcels(folder: &Path) -> Command {
     let mut command = Command::new(env!("CARGO_BIN_EXE_parcels"));
     command.arg(folder);
@@ -48,6 +53,13 @@ fn finish(folder: &Path, args: &[&str]) -> String {
 
     assert_eq!(fs::read_dir(folder).unwrap().count(), 2, "the ledger and one checkpoint");
     String::from_utf8(output.stdout).unwrap()
+}
+
+/// Expects a run to end with an error, and returns its message.
+fn refusal(folder: &Path) -> String {
+    let output = parcels(folder).output().unwrap();
+    assert_eq!(output.status.code(), Some(1), "{output:?}");
+    String::from_utf8(output.stderr).unwrap()
 }
 
 #[test]
@@ -85,4 +97,15 @@ fn a_missing_marker_only_costs_one_checkpoint() {
     let printed = finish(&new_folder("missing-marker"), &["missing-marker"]);
     let expected = r#"checkpoint 1: abandoned, TimedOut { unsaved_stages: ["count", "south"] }"#;
     assert_eq!(printed.lines().next(), Some(expected));
+}
+
+#[test]
+fn a_folder_that_is_only_named_like_a_checkpoint_is_not_deleted() {
+    let folder = new_folder("by-year");
+    let invoices = folder.join("2026/invoices.csv");
+    plant(&invoices, "precious");
+
+    let complaint = refusal(&folder);
+    assert_eq!(complaint, format!("{} isn't part of a checkpoint\n", invoices.display()));
+    assert_eq!(fs::read_to_string(invoices).unwrap(), "precious");
 }

@@ -109,3 +109,20 @@ fn a_folder_that_is_only_named_like_a_checkpoint_is_not_deleted() {
     assert_eq!(complaint, format!("{} isn't part of a checkpoint\n", invoices.display()));
     assert_eq!(fs::read_to_string(invoices).unwrap(), "precious");
 }
+
+#[test]
+fn no_run_touches_a_file_that_the_pipeline_did_not_write() {
+    for name in ["0", "1", "2026", "01", "+1", "-1", "1.txt", "notes"] {
+        for rest in ["", "/notes", "/notes.draft", "/manifest.old", "/count/notes", "/old/count"] {
+            let folder = new_folder("shared");
+            let file = folder.join(format!("{name}{rest}"));
+            plant(&file, "precious");
+
+            // It stops only for a name that it could give to a checkpoint of its own.
+            let is_in_the_way = ["0", "1", "2026"].contains(&name);
+            let output = parcels(&folder).arg("crash-after-commit").output().unwrap();
+            assert_eq!(fs::read_to_string(&file).ok().as_deref(), Some("precious"), "{file:?}");
+            assert_eq!(output.status.code(), Some(if is_in_the_way { 1 } else { 9 }), "{file:?}");
+        }
+    }
+}

@@ -39,3 +39,7 @@
 - A restart is refused if the stages aren't those of the latest manifest. It never falls back to an
   older one, which would repeat committed output. To add or remove a stage, edit that manifest first.
 - Positions come back as they were reported. Any stage may have some, and a source needn't.
+
+## The sample pipeline
+- It won't start if a numbered entry in its folder is anything but a folder of its own files, since
+  it would delete that as a checkpoint. It leaves other names alone.

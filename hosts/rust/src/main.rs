@@ -74,7 +74,8 @@ fn run(folder: &str, fault: Option<Fault>) -> Result<()> {
     stages.push(Stage { name: COUNTER.into(), inputs: DEPOTS.map(String::from).to_vec() });
 
     let storage = Storage::open(folder.into())?;
-    let started = start(&stages, &Settings { timeout: TIMEOUT.into(), keep: 1 }, &storage.list()?)?;
+    let stored = storage.list(&stages)?;
+    let started = start(&stages, &Settings { timeout: TIMEOUT.into(), keep: 1 }, &stored)?;
     let (mut tally, mut offsets) = (Tally::default(), [0; DEPOTS.len()]);
     if let Some(manifest) = started.resume_from {
         tally = Tally::decode(&storage.read(manifest.checkpoint, COUNTER)?)?;

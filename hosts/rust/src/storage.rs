@@ -3,8 +3,8 @@
 use crate::Result;
 use std::fs::{self, File};
 use std::io::{ErrorKind, Seek, SeekFrom, Write};
-use std::path::PathBuf;
-use stet_aligner::{Manifest, Stored};
+use std::path::{Path, PathBuf};
+use stet_aligner::{Manifest, Stage, Stored};
 
 pub struct Storage {
     root: PathBuf,
@@ -16,10 +16,15 @@ impl Storage {
         Ok(Storage { root })
     }
 
-    pub fn list(&self) -> Result<Stored> {
+    pub fn list(&self, stages: &[Stage]) -> Result<Stored> {
         let mut stored = Stored::default();
         for entry in fs::read_dir(&self.root)? {
-            let Ok(checkpoint) = entry?.file_name().to_string_lossy().parse() else { continue };
+            let entry = entry?;
+            let Ok(checkpoint) = entry.file_name().to_string_lossy().parse() else { continue };
+            if entry.path() != self.folder(checkpoint) {
+                continue; // A name such as 007 isn't one of ours.
+            }
+            check_contents(&entry.path(), stages)?;
             stored.checkpoints.push(checkpoint);
 
             // The last run may have crashed between renaming a manifest and syncing its folder.
@@ -68,6 +73,25 @@ impl Storage {
     fn folder(&self, checkpoint: u64) -> PathBuf {
         self.root.join(checkpoint.to_string())
     }
+}
+
+/// A checkpoint's folder will be deleted whole, so it may hold only a manifest and snapshots.
+fn check_contents(folder: &Path, stages: &[Stage]) -> Result<()> {
+    let refuse = |path: &Path| Err(format!("{} isn't part of a checkpoint", path.display()).into());
+    if !folder.symlink_metadata()?.is_dir() {
+        return refuse(folder);
+    }
+
+    for entry in fs::read_dir(folder)? {
+        let entry = entry?;
+        let file_name = entry.file_name().to_string_lossy().into_owned();
+        let name = file_name.strip_suffix(".draft").unwrap_or(&file_name);
+        let is_ours = name == "manifest" || stages.iter().any(|stage| stage.name == name);
+        if !is_ours || !entry.file_type()?.is_file() {
+            return refuse(&entry.path());
+        }
+    }
+    Ok(())
 }
 
 fn if_present(removal: std::io::Result<()>) -> Result<()> {

@@ -2,7 +2,7 @@
 
 use std::io::{BufRead, BufReader};
 use std::path::{Path, PathBuf};
-use std::process::{Command, Stdio};
+use std::process::{Child, Command, Stdio};
 use std::time::Duration;
 use std::{fs, thread};
 
@@ -23,6 +23,20 @@ fn parcels(folder: &Path) -> Command {
     let mut command = Command::new(env!("CARGO_BIN_EXE_parcels"));
     command.arg(folder);
     command
+}
+
+fn spawn(command: &mut Command) -> Child {
+    command.stdout(Stdio::null()).stderr(Stdio::piped()).spawn().unwrap()
+}
+
+/// Waits for a run, and returns its exit code and any complaint.
+fn ending(run: Child) -> (Option<i32>, String) {
+    let output = run.wait_with_output().unwrap();
+    (output.status.code(), String::from_utf8(output.stderr).unwrap())
+}
+
+fn in_use(folder: &Path) -> String {
+    format!("another run is using {}\n", folder.display())
 }
 
 /// Kills a run some time after it has printed that many lines, unless it finishes first.
@@ -57,9 +71,9 @@ fn finish(folder: &Path, args: &[&str]) -> String {
 
 /// Expects a run to end with an error, and returns its message.
 fn refusal(folder: &Path) -> String {
-    let output = parcels(folder).output().unwrap();
-    assert_eq!(output.status.code(), Some(1), "{output:?}");
-    String::from_utf8(output.stderr).unwrap()
+    let (code, complaint) = ending(spawn(&mut parcels(folder)));
+    assert_eq!(code, Some(1), "{complaint}");
+    complaint
 }
 
 #[test]
@@ -125,4 +139,14 @@ fn no_run_touches_a_file_that_the_pipeline_did_not_write() {
             assert_eq!(output.status.code(), Some(if is_in_the_way { 1 } else { 9 }), "{file:?}");
         }
     }
+}
+
+#[test]
+fn a_second_run_is_refused_while_the_first_is_going() {
+    let folder = new_folder("twice");
+    // The missing marker keeps whichever comes first going for three seconds.
+    let runs = [(); 2].map(|()| spawn(parcels(&folder).arg("missing-marker")));
+    let mut endings = runs.map(ending);
+    endings.sort();
+    assert_eq!(endings, [(Some(0), String::new()), (Some(1), in_use(&folder))]);
 }

@@ -150,3 +150,21 @@ fn a_second_run_is_refused_while_the_first_is_going() {
     endings.sort();
     assert_eq!(endings, [(Some(0), String::new()), (Some(1), in_use(&folder))]);
 }
+
+#[test]
+fn runs_that_overlap_at_any_point_lose_and_repeat_nothing() {
+    for gap in [0, 7, 19, 41].map(Duration::from_millis) {
+        let folder = new_folder("overlapping");
+        let runs = [(); 8].map(|()| {
+            thread::sleep(gap);
+            spawn(&mut parcels(&folder))
+        });
+
+        for (code, complaint) in runs.map(ending) {
+            if code != Some(0) {
+                assert_eq!((code, complaint), (Some(1), in_use(&folder)));
+            }
+        }
+        finish(&folder, &[]);
+    }
+}

@@ -43,3 +43,4 @@
 ## The sample pipeline
 - It won't start if a numbered entry in its folder is anything but a folder of its own files, since
   it would delete that as a checkpoint. It leaves other names alone.
+- Only one run uses a folder at a time. Another is refused, and doesn't wait.

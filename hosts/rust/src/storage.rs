@@ -1,19 +1,28 @@
 //! Keeps each checkpoint in a folder, and the committed output in ledger.txt.
 
 use crate::Result;
-use std::fs::{self, File};
+use std::fs::{self, File, TryLockError};
 use std::io::{ErrorKind, Seek, SeekFrom, Write};
 use std::path::{Path, PathBuf};
 use stet_aligner::{Manifest, Stage, Stored};
 
 pub struct Storage {
     root: PathBuf,
+    /// Keeps other runs out. The system releases it however this one ends.
+    _lock: File,
 }
 
 impl Storage {
     pub fn open(root: PathBuf) -> Result<Storage> {
         fs::create_dir_all(&root)?;
-        Ok(Storage { root })
+        let lock = File::open(&root)?;
+        match lock.try_lock() {
+            Ok(()) => Ok(Storage { root, _lock: lock }),
+            Err(TryLockError::WouldBlock) => {
+                Err(format!("another run is using {}", root.display()).into())
+            }
+            Err(TryLockError::Error(error)) => Err(error.into()),
+        }
     }
 
     pub fn list(&self, stages: &[Stage]) -> Result<Stored> {

@@ -6,6 +6,10 @@ use std::process::{Child, Command, Stdio};
 use std::time::Duration;
 use std::{fs, thread};
 
+// At one checkpoint, the counter had released two lines and was holding two more.
+const RELEASED: &str = "1 north-0\n2 south-0\n";
+const HELD: &str = "3 north-1\n4 south-1\n";
+
 fn new_folder(name: &str) -> PathBuf {
     let folder = Path::new(env!("CARGO_TARGET_TMPDIR")).join(name);
     if folder.exists() {
@@ -17,6 +21,18 @@ fn new_folder(name: &str) -> PathBuf {
 fn plant(file: &Path, text: &str) {
     fs::create_dir_all(file.parent().unwrap()).unwrap();
     fs::write(file, text).unwrap();
+}
+
+/// Returns a folder as it's left by a crash just before HELD is committed.
+fn crashed_folder(name: &str) -> PathBuf {
+    let manifest = r#"{"checkpoint": 5, "positions": {"count": [],
+        "north": [{"partition": "scans", "offset": 2}],
+        "south": [{"partition": "scans", "offset": 2}]}}"#;
+    let folder = new_folder(name);
+    plant(&folder.join("5/manifest"), manifest);
+    plant(&folder.join("5/count"), &format!("4\n{}\n{HELD}", RELEASED.len()));
+    plant(&folder.join("ledger.txt"), RELEASED);
+    folder
 }
 
 fn parcels(folder: &Path) -> Command {
@@ -167,4 +183,11 @@ fn runs_that_overlap_at_any_point_lose_and_repeat_nothing() {
         }
         finish(&folder, &[]);
     }
+}
+
+#[test]
+fn a_restart_is_refused_if_the_ledger_is_gone() {
+    let folder = crashed_folder("no-ledger");
+    fs::remove_file(folder.join("ledger.txt")).unwrap();
+    assert_eq!(refusal(&folder), "ledger.txt doesn't match the latest checkpoint\n");
 }

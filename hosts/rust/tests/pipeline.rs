@@ -191,3 +191,41 @@ fn a_restart_is_refused_if_the_ledger_is_gone() {
     fs::remove_file(folder.join("ledger.txt")).unwrap();
     assert_eq!(refusal(&folder), "ledger.txt doesn't match the latest checkpoint\n");
 }
+
+#[test]
+fn a_restart_finishes_a_commit_that_was_cut_short_anywhere() {
+    for size in 0..=HELD.len() {
+        let folder = crashed_folder("torn");
+        let ledger = folder.join("ledger.txt");
+        plant(&ledger, &format!("{RELEASED}{}", &HELD[..size]));
+
+        assert_eq!(ending(spawn(parcels(&folder).arg("crash-after-commit"))).0, Some(9));
+        assert_eq!(fs::read_to_string(ledger).unwrap(), format!("{RELEASED}{HELD}"));
+    }
+}
+
+#[test]
+fn a_restart_that_would_lose_or_overwrite_lines_is_refused_and_changes_nothing() {
+    let expect_refused = |name: &str, text: Option<&str>| {
+        let folder = crashed_folder("damaged");
+        match text {
+            Some(text) => plant(&folder.join(name), text),
+            None => fs::remove_file(folder.join(name)).unwrap(),
+        }
+
+        let files =
+            || ["5/manifest", "5/count", "ledger.txt"].map(|file| fs::read(folder.join(file)).ok());
+        let before = files();
+        assert_eq!(ending(spawn(&mut parcels(&folder))).0, Some(1), "{name} is {text:?}");
+        assert_eq!(files(), before);
+    };
+
+    for name in ["5/manifest", "5/count", "ledger.txt"] {
+        let whole = fs::read_to_string(crashed_folder("whole").join(name)).unwrap();
+        for size in 0..whole.len() {
+            expect_refused(name, Some(&whole[..size]));
+        }
+        expect_refused(name, None);
+    }
+    expect_refused("ledger.txt", Some(&format!("{RELEASED}{HELD}5 north-2\n")));
+}

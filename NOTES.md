@@ -44,3 +44,5 @@
 - It won't start if a numbered entry in its folder is anything but a folder of its own files, since
   it would delete that as a checkpoint. It leaves other names alone.
 - Only one run uses a folder at a time. Another is refused, and doesn't wait.
+- It won't start if the ledger lacks lines that the latest checkpoint can't restore, or has more than
+  that checkpoint covers. It checks their number and size, and not their text.

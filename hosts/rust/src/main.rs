@@ -82,6 +82,7 @@ fn run(folder: &str, fault: Option<Fault>) -> Result<()> {
         offsets = DEPOTS.map(|name| manifest.positions[name][0].offset);
         println!("resuming from checkpoint {}, at offsets {offsets:?}", manifest.checkpoint);
     }
+    storage.check_ledger(tally.ledger_offset, &tally.held, tally.count)?;
 
     let pipeline =
         &Pipeline { hub: Hub::new(started.aligner).into(), storage: storage.into(), fault };

@@ -6,6 +6,8 @@ use std::io::{ErrorKind, Seek, SeekFrom, Write};
 use std::path::{Path, PathBuf};
 use stet_aligner::{Manifest, Stage, Stored};
 
+const WRONG_LEDGER: &str = "ledger.txt doesn't match the latest checkpoint";
+
 pub struct Storage {
     root: PathBuf,
     /// Keeps other runs out. The system releases it however this one ends.
@@ -63,10 +65,24 @@ impl Storage {
         Ok(File::open(&self.root)?.sync_all()?)
     }
 
+    /// Fails unless publishing these lines would leave the ledger with exactly `count`.
+    pub fn check_ledger(&self, offset: u64, lines: &str, count: u64) -> Result<()> {
+        let ledger = if self.ledger().try_exists()? { fs::read(self.ledger())? } else { vec![] };
+        let (released, rest) = ledger.split_at_checked(offset.try_into()?).ok_or(WRONG_LEDGER)?;
+        let line_ends = released.iter().chain(lines.as_bytes()).filter(|&&byte| byte == b'\n');
+        if rest.len() > lines.len() || line_ends.count() as u64 != count {
+            return Err(WRONG_LEDGER.into());
+        }
+        Ok(())
+    }
+
     /// Writes at a fixed place in the ledger, so it's safe to repeat after a crash.
     pub fn publish(&self, offset: u64, lines: &str) -> Result<()> {
-        let path = self.root.join("ledger.txt");
-        let mut ledger = File::options().create(true).write(true).truncate(false).open(path)?;
+        let mut ledger =
+            File::options().create(true).write(true).truncate(false).open(self.ledger())?;
+        if ledger.metadata()?.len() < offset {
+            return Err(WRONG_LEDGER.into());
+        }
         ledger.seek(SeekFrom::Start(offset))?;
         ledger.write_all(lines.as_bytes())?;
         ledger.sync_all()?;
@@ -77,6 +93,10 @@ impl Storage {
         let folder = self.folder(checkpoint);
         if_present(fs::remove_file(folder.join("manifest")))?;
         if_present(fs::remove_dir_all(folder))
+    }
+
+    fn ledger(&self) -> PathBuf {
+        self.root.join("ledger.txt")
     }
 
     fn folder(&self, checkpoint: u64) -> PathBuf {

@@ -27,3 +27,6 @@ export fn Manifest.encode(self) -> Text { json.encode(self) }
 export fn Manifest.decode(bytes: [u8]) -> Manifest fails DamagedManifest {
   json.decode_strict<Manifest>(bytes) catch error { fail DamagedManifest { detail: "{error}" } }
 }
+
+// Whatever manifest is stored, a restart reads the same checkpoint and positions from it.
+pub proof fn reads_back(manifest: Manifest) { claim Manifest.decode(manifest.encode()) == manifest }

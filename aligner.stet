@@ -99,6 +99,23 @@ export fn start(stages: [Stage], settings: Settings, stored: Stored) -> Start
     result.aligner.timeout == settings.timeout and result.aligner.retention.limit == settings.keep
   }
 
+  // It fails only for a fault that the stages have, or a latest manifest that can't be used.
+  claim if fails BadPipeline(fault) { fault.is_true_of(stages) }
+  claim if fails CannotResume(_) {
+    any manifest in stored.manifests {
+      stored.resumes_from(manifest) and every topology: Topology {
+        if topology.matches(stages) { not stored.is_usable(manifest, topology) }
+      }
+    }
+  }
+
+  // No stage waits for a marker from one that doesn't exist.
+  claim if succeeds {
+    every input: Input {
+      if result.aligner.topology.is_live(input) { result.aligner.topology.has_stage(input.from) }
+    }
+  }
+
   // **Restart.** It resumes from the stored manifest with the highest number, if there is one.
   claim if succeeds { stored.resumes_from(result.resume_from) }
   claim if succeeds and result.resume_from is some(manifest) {

@@ -37,6 +37,28 @@ pub BadPipeline is Shown {
   }
 }
 
+// Whether the stages really have this fault. `graph` has no claim about the cycles that it finds,
+// so those are only tested.
+pub spec fn BadPipeline.is_true_of(self, stages: [Stage]) -> Bool {
+  match self {
+    :no_stages => stages.is_empty()
+    :repeated_stage(name) => any i in 0..stages.size {
+      any j in 0..i { stages[i].name == name and stages[j].name == name }
+    }
+    :repeated_input(input) => any stage in stages {
+      stage.name == input.stage and stage.inputs.count_of(input.from) > 1
+    }
+    :unknown_sender(input) => lists_input(stages, input) and not lists_stage(stages, input.from)
+    :cycle(_) => true
+  }
+}
+
+spec fn lists_stage(stages: [Stage], name: Str) -> Bool { stages.any(stage => stage.name == name) }
+
+spec fn lists_input(stages: [Stage], input: Input) -> Bool {
+  stages.any(stage => stage.name == input.stage and stage.inputs.has(input.from))
+}
+
 pub type Topology {
   // For each stage, the stages that are still sending to it.
   pub readonly senders: Map<Text, Set<Text>>,
@@ -46,6 +68,14 @@ pub type Topology {
 
 pub fn Topology.new(stages: [Stage]) -> Topology fails BadPipeline {
   claim if succeeds { result.matches(stages) and not result.senders.is_empty() }
+  claim if fails fault { fault.is_true_of(stages) }
+
+  // No stage waits for a marker from one that doesn't exist.
+  claim if succeeds {
+    every input: Input {
+      if result.is_live(input) { result.has_stage(input.from) }
+    }
+  }
 
   check(stages)
   var topology = Topology { senders: Map() }
@@ -68,11 +98,8 @@ pub spec fn Topology.has_input(self, input: Input) -> Bool { @is_live(input) or 
 
 pub spec fn Topology.matches(self, stages: [Stage]) -> Bool {
   @ended.is_empty()
-    and every name: Text { @has_stage(name) == stages.any(stage => stage.name == name) }
-    and every input: Input {
-      @is_live(input)
-        == stages.any(stage => stage.name == input.stage and stage.inputs.has(input.from))
-    }
+    and every name: Text { @has_stage(name) == lists_stage(stages, name) }
+    and every input: Input { @is_live(input) == lists_input(stages, input) }
 }
 
 pub fn Topology.end(edit self, input: Input) {
@@ -87,23 +114,49 @@ pub fn Topology.end(edit self, input: Input) {
   @ended.add(input)
 }
 
+spec fn has_distinct_names(stages: [Stage]) -> Bool {
+  every i in 0..stages.size {
+    every j in 0..i { stages[i].name != stages[j].name }
+  }
+}
+
 fn check(stages: [Stage]) fails BadPipeline {
+  claim if succeeds { has_distinct_names(stages) }
   claim if succeeds {
-    every i in 0..stages.size {
-      every j in 0..i { stages[i].name != stages[j].name }
+    every stage in stages {
+      every from in stage.inputs { lists_stage(stages, from) }
     }
   }
+
+  claim if fails fault { fault.is_true_of(stages) }
 
   if stages.is_empty() { fail :no_stages }
 
   var names = Set<Text>()
-  for stage in stages {
+  for at, stage in stages {
+    invariant every name: Text { names.has(name) == lists_stage(stages[..at], name) }
+    invariant has_distinct_names(stages[..at])
+
     if not names.add(stage.name) { fail :repeated_stage(stage.name) }
   }
 
   var inputs = Set<Input>()
-  for stage in stages {
-    for from in stage.inputs {
+  for at, stage in stages {
+    invariant every seen in inputs { lists_stage(stages[..at], seen.stage) }
+    invariant every done in stages[..at] {
+      every from in done.inputs { names.has(from) }
+    }
+
+    prove not lists_stage(stages[..at], stage.name)
+    for i, from in stage.inputs {
+      invariant every seen in inputs {
+        lists_stage(stages[..at], seen.stage)
+          or (seen.stage == stage.name and stage.inputs[..i].has(seen.from))
+      }
+
+      invariant every earlier in stage.inputs[..i] { names.has(earlier) }
+
+      prove if stage.inputs[..i].has(from) { stage.inputs.count_of(from) > 1 }
       input = Input { stage: stage.name, from }
       if not names.has(from) { fail :unknown_sender(input) }
       if not inputs.add(input) { fail :repeated_input(input) }

@@ -308,6 +308,13 @@ export fn Aligner.report(edit self, event: Event) -> List<Action> fails Refusal 
     }
   }
 
+  // So is whatever a stage writes for it afterward.
+  claim if succeeds
+      and event is :saved(_, checkpoint, _) | :save_failed(_, checkpoint)
+      and (old self).can_spare(checkpoint) {
+    result == [:delete(checkpoint)]
+  }
+
   // Once a manifest is handed out, its checkpoint waits until it's stored, and is then committed.
   // Nothing else changes which checkpoint is the latest complete one.
   claim if event is :manifest_stored(checkpoint) and (old self).is_storing(checkpoint) {

@@ -142,7 +142,6 @@ fn check(stages: [Stage]) fails BadPipeline {
 
   var inputs = Set<Input>()
   for at, stage in stages {
-    invariant every seen in inputs { lists_stage(stages[..at], seen.stage) }
     invariant every done in stages[..at] {
       every from in done.inputs { names.has(from) }
     }

@@ -9,6 +9,17 @@
   that *every* stage has saved. An input is live until it's reported as ended.
 - **Can one stage restart alone?** No. After any crash, the whole pipeline goes back to the latest
   complete checkpoint.
+- **Should a manifest have a checksum?** It has none, so if storage changes a digit, a restart resumes
+  from the wrong place. Adding one changes the stored format, and older releases would refuse it.
+- **May a restart reuse a number?** It can, if nothing is left of an abandoned checkpoint, so a write
+  that outlives its run could land in the new one. A pipeline can avoid that by recording each number
+  and listing the highest in `Stored.checkpoints`. The library could instead require that record.
+- **May a stage give two positions for one partition?** Both are accepted, and come back at a restart.
+  The alternative is to refuse that `Saved`.
+- **May a stage take back its `Saved`?** Until every stage has saved, its `SaveFailed` abandons the
+  checkpoint. Refusing it could commit a checkpoint whose snapshot is known to be bad.
+- **Can the timeout be turned off?** No. `Duration::MAX` is rejected, though a century is accepted.
+  The alternative is an optional timeout, under which an input could stay paused for good.
 
 ## Rules that must always hold
 1. A stage saves only after the same marker has arrived on all its live inputs.
@@ -21,8 +32,7 @@
 8. An event that names an unknown stage or input is refused, and a refused event changes nothing.
 
 ## Other rules
-- The library numbers the checkpoints, going on from the highest number in storage, or from 1. So a
-  restart can reuse the number of an abandoned checkpoint of which nothing is left.
+- The library numbers the checkpoints, going on from the highest number in storage, or from 1.
 - A pipeline has no cycles, and at most one stream from one stage to another.
 - Until every stage has saved, `SaveFailed` from any stage abandons the checkpoint, even if that stage
   wasn't yet told to save, or had reported `Saved`.
@@ -38,6 +48,7 @@
 - A restart makes every input live again, so a source that had finished ends its streams again.
 - A restart is refused if the stages aren't those of the latest manifest. It never falls back to an
   older one, which would repeat committed output. To add or remove a stage, edit that manifest first.
+  Only the stages' names are compared, so the streams between them may change.
 - Positions come back as they were reported. Any stage may have some, and a source needn't.
 
 ## The sample pipeline

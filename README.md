@@ -71,11 +71,13 @@ fn main() -> Result<(), Box<dyn std::error::Error>> {
 Streams have to keep their order and lose nothing. Each stage, and the storage, has to get its
 actions in order, so threads should report and deliver under one lock, as
 [hub.rs](hosts/rust/src/hub.rs) does. If any stage crashes, stop them all, drop what's in the
-streams and any output from after the latest complete checkpoint, and call `start` again.
+streams and any output from after the latest complete checkpoint, and call `start` again. Their
+background writes have to be over too, since the new run may reuse an abandoned checkpoint's number.
+Take `now` from a clock that never goes back, such as `Instant`, or pauses can outlast the timeout.
 
 ## A pipeline to try
 In [hosts/rust](hosts/rust/src/main.rs), two depots and a counter run on threads, and write 400
-parcels to a ledger. With the crate built, crash it and then let it finish:
+parcels to a ledger. With the crate built and Rust 1.89 or later, crash it and then let it finish:
 
     cargo run --manifest-path hosts/rust/Cargo.toml -- tmp/demo crash-before-commit
     cargo run --manifest-path hosts/rust/Cargo.toml -- tmp/demo
@@ -85,7 +87,7 @@ parcels to a ledger. With the crate built, crash it and then let it finish:
 
 ## What's proved
 These hold for any stages and any events, in any order. The claims are on `Aligner`, `start` and
-`report`, in [aligner.stet](aligner.stet).
+`report`, in [aligner.stet](aligner.stet), and at the end of [manifest.stet](manifest.stet).
 - **Saving.** A stage is told to save only after that marker was reported on all its live inputs,
   and as soon as it has been, if the checkpoint is still under way. In a run, it's told to save each
   checkpoint at most once.
@@ -100,10 +102,15 @@ These hold for any stages and any events, in any order. The claims are on `Align
   passed since its `Begin`. Nothing else does. While any input is paused there's a deadline.
 - **Deleting.** The latest `keep` complete checkpoints are never deleted, however late a report
   comes, and nor is one that may yet complete. An older one is deleted when a commit pushes it out.
+  A late `Saved` or `SaveFailed` for one that's gone has it deleted again.
+- **Starting.** A pipeline that starts has at least one stage, and each input comes from one of them.
+  Unless it reports a cycle, `start` fails only for a fault that the stages really have, or because
+  the latest manifest doesn't fit them or is contradicted by another.
 - **Restarting.** A restart that succeeds resumes from the highest-numbered manifest that it's
   given, which has just the pipeline's stages and isn't contradicted by another. It commits that
   checkpoint and no other, keeps the latest `keep` complete ones, deletes the rest, and uses no
   number that's in storage again.
+- **Manifests.** Whatever `encode` writes, `decode` reads back the same.
 - **Refusing.** An event is refused exactly when `reason_to_refuse` lists a reason, and with that
   reason. One that names an unknown stage or input is always refused. A refused event changes
   nothing, and no event makes the library panic.
@@ -119,10 +126,12 @@ other value, such as `Duration::MAX`, gets `Error::Call`.
 ## What's only tested
 - That every parcel is committed exactly once. That's tested on random simulated pipelines with
   delays, failed saves and crashes, and by killing the Rust pipeline.
-- The rest of each answer: the order of its actions, that there are no extra ones, the reason in
-  `Abandoned`, and the `Delete` for a late report about a deleted checkpoint. Answers to random
-  events are compared with [a plain model](tests/model.tests).
-- That `start` accepts good stages and storage, and refuses cycles and other bad lists of stages.
-- Writing and reading manifests, and refusing damaged ones.
+- The rest of each answer: the order of its actions, that there are no extra ones, and the reason in
+  `Abandoned`. Answers to random events are compared with [a plain model](tests/model.tests).
+- That `start` reports a cycle exactly when there is one, refuses a repeated stage or input, and
+  names the right stage when a manifest doesn't fit.
+- That a manifest which is cut short or malformed is refused. It has no checksum, so a changed digit
+  goes unnoticed, and storage has to guard against that.
 - Size. With a million streams, a checkpoint took about a second of the library's time. A chain of
-  100,000 stages restarts from its manifest.
+  100,000 stages restarts from its manifest. Keeping a million checkpoints is about as quick as
+  keeping one.

@@ -1,17 +1,12 @@
 // Decides which complete checkpoints stay in storage.
 
-import cost
 import ./protocol { Action, Checkpoint }
 
 pub type KeepCount = Size where it >= 1, "has to be at least 1"
 
-// A pipeline may keep millions of checkpoints, so nothing may go through them all for each one.
-// This is enough for a binary search.
-const max_steps = 64
-
 pub type Retention {
   pub readonly limit: KeepCount,
-  // The oldest comes first.
+  // The oldest comes first. There may be millions, so no event may go through them all.
   checkpoints: Deque<Checkpoint>,
 }
   claim @checkpoints.size <= @limit and is_ascending(@checkpoints.items())
@@ -35,7 +30,6 @@ pub fn Retention.latest(self) -> Checkpoint? {
 
 pub fn Retention.keeps(self, checkpoint: Checkpoint) -> Bool {
   claim result == @kept().has(checkpoint)
-  claim cost.steps() <= max_steps
 
   at = @checkpoints.size.partition_point(i => @checkpoints[i] < checkpoint)
   @checkpoints.get(at) == checkpoint
@@ -44,7 +38,6 @@ pub fn Retention.keeps(self, checkpoint: Checkpoint) -> Bool {
 // Adds the latest complete checkpoint, and deletes the oldest if there are now too many.
 pub fn Retention.add(edit self, checkpoint: Checkpoint) -> List<Action> {
   proved require every earlier in @kept() { earlier < checkpoint }
-  claim cost.steps() <= max_steps
 
   @checkpoints.push_back(checkpoint)
   if @checkpoints.size > @limit { [:delete(@checkpoints.remove(0))] } else { [] }

@@ -142,10 +142,6 @@ fn check(stages: [Stage]) fails BadPipeline {
 
   var inputs = Set<Input>()
   for at, stage in stages {
-    invariant every done in stages[..at] {
-      every from in done.inputs { names.has(from) }
-    }
-
     prove not lists_stage(stages[..at], stage.name)
     for i, from in stage.inputs {
       invariant every seen in inputs {

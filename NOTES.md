@@ -1,25 +1,10 @@
 # Notes
 
 ## Open questions
-- **May checkpoints overlap?** The spec says that abandoning one resumes *every* paused input, so
-  only one is under way at a time, and another is refused until it's over.
-- **What survives a crash?** The pipeline owns the storage, so the library hands it a *manifest* of
-  each checkpoint to store. A checkpoint is complete only once its manifest is stored.
-- **Does a stage that has run out of input still save?** Yes, since the spec asks for a checkpoint
-  that *every* stage has saved. An input is live until it's reported as ended.
-- **Can one stage restart alone?** No. After any crash, the whole pipeline goes back to the latest
-  complete checkpoint.
 - **Should a manifest have a checksum?** It has none, so if storage changes a digit, a restart resumes
   from the wrong place. Adding one changes the stored format, and older releases would refuse it.
-- **May a restart reuse a number?** It can, if nothing is left of an abandoned checkpoint, so a write
-  that outlives its run could land in the new one. A pipeline can avoid that by recording each number
-  and listing the highest in `Stored.checkpoints`. The library could instead require that record.
 - **May a stage give two positions for one partition?** Both are accepted, and come back at a restart.
   The alternative is to refuse that `Saved`.
-- **May a stage take back its `Saved`?** Until every stage has saved, its `SaveFailed` abandons the
-  checkpoint. Refusing it could commit a checkpoint whose snapshot is known to be bad.
-- **Can the timeout be turned off?** No. `Duration::MAX` is rejected, though a century is accepted.
-  The alternative is an optional timeout, under which an input could stay paused for good.
 
 ## Rules that must always hold
 1. A stage saves only after the same marker has arrived on all its live inputs.
@@ -33,6 +18,8 @@
 
 ## Other rules
 - The library numbers the checkpoints, going on from the highest number in storage, or from 1.
+- A stage that has run out of input still saves. An input is live until it's reported as ended.
+- The timeout can't be turned off.
 - A pipeline has no cycles, and at most one stream from one stage to another.
 - Until every stage has saved, `SaveFailed` from any stage abandons the checkpoint, even if that stage
   wasn't yet told to save, or had reported `Saved`.

@@ -73,6 +73,9 @@ actions in order, so threads should report and deliver under one lock, as
 [hub.rs](hosts/rust/src/hub.rs) does. If any stage crashes, stop them all, drop what's in the
 streams and any output from after the latest complete checkpoint, and call `start` again. Their
 background writes have to be over too, since the new run may reuse an abandoned checkpoint's number.
+To avoid that reuse, durably record each new number before any stage gets its `Save`, in a place that
+`Delete` leaves alone, and list the highest in `Stored.checkpoints` when you restart.
+
 Take `now` from a clock that never goes back, such as `Instant`, or pauses can outlast the timeout.
 
 ## A pipeline to try

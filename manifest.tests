@@ -1,5 +1,13 @@
 const sample = `{"checkpoint":7,"positions":{"scan":[{"partition":"a","offset":18446744073709551615}],"count":[]}}`
 
+const twelve = Manifest {
+  checkpoint: 12,
+  positions: Map.of_pairs([
+    ("count", []),
+    ("scan", [Position { partition: "depot-7", offset: 1200 }]),
+  ]),
+}
+
 test "the stored form stays as it is" {
   manifest = Manifest.decode(sample)
   expect manifest.checkpoint == 7
@@ -24,4 +32,10 @@ test "a manifest is refused if a position is missing, impossible or ambiguous" {
     `{"checkpoint":7,"positions":{"scan":[{"partition":"a","offset":1}],"scan":[]}}`,
   )
   expect Manifest.decode(text) fails DamagedManifest { .. }
+}
+
+test "a manifest is refused if storage has changed a digit" {
+  (written, altered) = each((":1200", ":1000"), (":12,", ":13,"), ("depot-7", "depot-6"))
+  expect Manifest.decode(twelve.encode()) == twelve
+  expect Manifest.decode(twelve.encode().replace(written, altered)) fails DamagedManifest { .. }
 }

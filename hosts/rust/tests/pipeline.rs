@@ -229,3 +229,31 @@ fn a_restart_that_would_lose_or_overwrite_lines_is_refused_and_changes_nothing()
     }
     expect_refused("ledger.txt", Some(&format!("{RELEASED}{HELD}5 north-2\n")));
 }
+
+#[test]
+fn a_restart_is_refused_until_an_altered_manifest_is_put_back() {
+    let folder = new_folder("altered");
+    assert_eq!(ending(spawn(parcels(&folder).arg("crash-after-commit"))).0, Some(9));
+    let mut entries = fs::read_dir(&folder).unwrap().map(|entry| entry.unwrap().path());
+    let checkpoint = entries.find(|entry| entry.join("manifest").exists()).unwrap();
+    let manifest = checkpoint.join("manifest");
+    let files = || {
+        [&manifest, &checkpoint.join("count"), &folder.join("ledger.txt")]
+            .map(|file| fs::read(file).unwrap())
+    };
+
+    let written = fs::read_to_string(&manifest).unwrap();
+    let north = r#""north":[{"partition":"scans","offset":"#;
+    let at = written.find(north).unwrap() + north.len();
+    let mut altered = written.clone().into_bytes();
+    altered[at] = if altered[at] == b'1' { b'2' } else { b'1' };
+    fs::write(&manifest, altered).unwrap();
+
+    let before = files();
+    let complaint = refusal(&folder);
+    assert!(complaint.starts_with("the manifest is damaged: "), "{complaint}");
+    assert_eq!(files(), before);
+
+    plant(&manifest, &written);
+    assert!(finish(&folder, &[]).starts_with("resuming from checkpoint"));
+}

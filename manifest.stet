@@ -30,3 +30,14 @@ export fn Manifest.decode(bytes: [u8]) -> Manifest fails DamagedManifest {
 
 // Whatever manifest is stored, a restart reads the same checkpoint and positions from it.
 pub proof fn reads_back(manifest: Manifest) { claim Manifest.decode(manifest.encode()) == manifest }
+
+// If storage changes any one byte of a manifest, a restart doesn't believe it.
+pub proof fn refuses_changed_byte(manifest: Manifest, stored: [u8], at: Size) {
+  claim if differs_only_at(stored, manifest.encode(), at) { Manifest.decode(stored) fails }
+}
+
+spec fn differs_only_at(stored: [u8], written: [u8], at: Int) -> Bool {
+  0 <= at < stored.size
+    and stored.size == written.size
+    and every i in 0..stored.size { (stored[i] != written[i]) == (i == at) }
+}

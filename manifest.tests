@@ -39,3 +39,31 @@ test "a manifest is refused if storage has changed a digit" {
   expect Manifest.decode(twelve.encode()) == twelve
   expect Manifest.decode(twelve.encode().replace(written, altered)) fails DamagedManifest { .. }
 }
+
+fn expect_every_cut_refused(written: [u8]) {
+  for size in 0..written.size {
+    expect Manifest.decode(written[..size]) fails DamagedManifest { .. }
+  }
+}
+
+test "a manifest is refused with any other value in any byte, and at any shorter length" {
+  written = twelve.encode().into_bytes()
+  expect_every_cut_refused(written)
+  for at in 0..written.size {
+    var stored = copy written
+    for byte in u8(0)..=255 {
+      stored[at] = byte
+      if byte != written[at] { expect Manifest.decode(stored) fails DamagedManifest { .. } }
+    }
+  }
+}
+
+test "any manifest is refused if it's cut short" (manifest: Manifest) {
+  expect_every_cut_refused(manifest.encode())
+}
+
+test "damage in many places never gives another manifest" (changes: List<(u16, u8)>) {
+  var stored = twelve.encode().into_bytes()
+  for (at, byte) in changes { stored[Int(at) % stored.size] = byte }
+  expect (Manifest.decode(stored) catch DamagedManifest(_) { twelve }) == twelve
+}

@@ -1,8 +1,6 @@
 # Notes
 
 ## Open questions
-- **Should a manifest have a checksum?** It has none, so if storage changes a digit, a restart resumes
-  from the wrong place. Adding one changes the stored format, and older releases would refuse it.
 - **May a stage give two positions for one partition?** Both are accepted, and come back at a restart.
   The alternative is to refuse that `Saved`.
 
@@ -15,6 +13,9 @@
 6. A restart resumes from the latest complete checkpoint, so no parcel is lost or counted twice.
 7. In a run, a stage is told to save a checkpoint at most once.
 8. An event that names an unknown stage or input is refused, and a refused event changes nothing.
+9. A manifest that `encode` writes never reads back as a different one because one byte changed or it
+   was cut short.
+10. Every manifest that an earlier release wrote still reads back the same.
 
 ## Other rules
 - The library numbers the checkpoints, going on from the highest number in storage, or from 1.
@@ -34,8 +35,8 @@
   so is a marker on an input that has ended.
 - A restart makes every input live again, so a source that had finished ends its streams again.
 - A restart is refused if the stages aren't those of the latest manifest. It never falls back to an
-  older one, which would repeat committed output. To add or remove a stage, edit that manifest first.
-  Only the stages' names are compared, so the streams between them may change.
+  older one, which would repeat committed output. To add or remove a stage, first decode, change and
+  encode that manifest. Only the stages' names are compared, so the streams between them may change.
 - Positions come back as they were reported. Any stage may have some, and a source needn't.
 
 ## The sample pipeline

@@ -78,6 +78,21 @@ To avoid that reuse, durably record each new number before any stage gets its `S
 
 Take `now` from a clock that never goes back, such as `Instant`, or pauses can outlast the timeout.
 
+## The stored manifest
+`encode` writes one JSON text, on one line:
+
+    {"manifest":{"checkpoint":12,"positions":{"count":[],"scan":[{"partition":"depot-7","offset":1200}]}},"crc32":"6d22db77"}
+
+`crc32` is the CRC-32 (as in zlib) of the exact bytes of the `manifest` value, in eight lowercase hex
+digits. So store the text as it is, and not anywhere that reformats JSON. Whitespace after it, such
+as a newline, is ignored. If it's altered or cut short, `decode` fails with `DamagedManifest`. That
+guards against accidents, and not forgery. To edit a manifest, decode it, change it and encode it.
+
+- Earlier releases wrote just the `manifest` value. Those still decode, so a pipeline can upgrade in
+  place, but they're unchecked, and a changed digit in one goes unnoticed.
+- Earlier releases can't read the new form.
+- A pipeline that stores manifests in a format of its own has to guard that against damage itself.
+
 ## A pipeline to try
 In [hosts/rust](hosts/rust/src/main.rs), two depots and a counter run on threads, and write 400
 parcels to a ledger. With the crate built and Rust 1.89 or later, crash it and then let it finish:
@@ -113,7 +128,8 @@ These hold for any stages and any events, in any order. The claims are on `Align
   given, which has just the pipeline's stages and isn't contradicted by another. It commits that
   checkpoint and no other, keeps the latest `keep` complete ones, deletes the rest, and uses no
   number that's in storage again.
-- **Manifests.** Whatever `encode` writes, `decode` reads back the same.
+- **Manifests.** Whatever `encode` writes, `decode` reads back the same. If any one byte of it is
+  changed, `decode` refuses it.
 - **Refusing.** An event is refused exactly when `reason_to_refuse` lists a reason, and with that
   reason. One that names an unknown stage or input is always refused. A refused event changes
   nothing, and no event makes the library panic.
@@ -133,8 +149,9 @@ other value, such as `Duration::MAX`, gets `Error::Call`.
   `Abandoned`. Answers to random events are compared with [a plain model](tests/model.tests).
 - That `start` reports a cycle exactly when there is one, refuses a repeated stage or input, and
   names the right stage when a manifest doesn't fit.
-- That a manifest which is cut short or malformed is refused. It has no checksum, so a changed digit
-  goes unnoticed, and storage has to guard against that.
+- That a manifest which is cut short, malformed or changed in several bytes is refused. The checksum
+  misses about one in four billion of such wider changes.
+- That the manifests of earlier releases read back the same.
 - Size. With a million streams, a checkpoint took about a second of the library's time. A chain of
   100,000 stages restarts from its manifest. Keeping a million checkpoints is about as quick as
   keeping one.

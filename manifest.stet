@@ -1,5 +1,7 @@
 // The record of a checkpoint that every stage has saved.
 
+import codec
+import crc
 import json { Json }
 import ./protocol { Checkpoint }
 
@@ -20,12 +22,44 @@ pub DamagedManifest is Shown {
   fn text(self) -> Text { "the manifest is damaged: {@detail}" }
 }
 
-// Writes the manifest as JSON, for a pipeline that has no format of its own.
-export fn Manifest.encode(self) -> Text { json.encode(self) }
+// The stored form is {"manifest":BODY,"crc32":"89abcdef"}. Earlier releases stored just the body.
+const opening = `{"manifest":`
+const checksum_label = `,"crc32":"`
+const closing_size = closing("").size
 
-// Reads what `encode` wrote. Don't skip a damaged manifest, since its output may be committed.
+// Writes the manifest as JSON with a checksum, for a pipeline that has no format of its own.
+export fn Manifest.encode(self) -> Text {
+  body = json.encode(self)
+  "{opening}{body}{closing(body)}"
+}
+
+// Reads what `encode` wrote, in this release or an earlier one. Don't skip a damaged manifest,
+// since its output may be committed.
 export fn Manifest.decode(bytes: [u8]) -> Manifest fails DamagedManifest {
-  json.decode_strict<Manifest>(bytes) catch error { fail DamagedManifest { detail: "{error}" } }
+  text = bytes.trim_end()  // A pipeline may have stored it as a line.
+  body = if has_checksum(text) { checked_body(text) } else { bytes }
+  json.decode_strict<Manifest>(body) catch error { fail DamagedManifest { detail: "{error}" } }
+}
+
+// Either end is enough, so that a changed byte can't make a new manifest pass for an old one.
+fn has_checksum(text: [u8]) -> Bool {
+  text.starts_with(opening) or text.last_items(closing_size).starts_with(checksum_label)
+}
+
+// The checksum covers the stored bytes, and not the parsed value. A CRC is certain to catch one
+// changed byte, but that byte could change the value in many.
+fn checked_body(text: [u8]) -> [u8] fails DamagedManifest {
+  if text.slice(opening.size, text.size - closing_size) is some(body)
+      and text.starts_with(opening)
+      and text.ends_with(closing(body)) {
+    return body
+  }
+
+  fail DamagedManifest { detail: "it doesn't match its checksum" }
+}
+
+fn closing(body: [u8]) -> Text {
+  "{checksum_label}{codec.hex(crc.crc32(0, body).be_bytes())}\"}"
 }
 
 // Whatever manifest is stored, a restart reads the same checkpoint and positions from it.
@@ -34,6 +68,22 @@ pub proof fn reads_back(manifest: Manifest) { claim Manifest.decode(manifest.enc
 // If storage changes any one byte of a manifest, a restart doesn't believe it.
 pub proof fn refuses_changed_byte(manifest: Manifest, stored: [u8], at: Size) {
   claim if differs_only_at(stored, manifest.encode(), at) { Manifest.decode(stored) fails }
+
+  if differs_only_at(stored, manifest.encode(), at) {
+    checksum_shows_change(json.encode(manifest), stored, at)
+  }
+}
+
+proof fn checksum_shows_change(body: [u8], stored: [u8], at: Size) {
+  require differs_only_at(stored, opening.bytes + body + closing(body).bytes, at)
+  claim has_checksum(stored.trim_end())
+  claim checked_body(stored.trim_end()) fails
+
+  within = at - opening.size
+  if 0 <= within < body.size {
+    crc.crc32_shows_change(0, body, within, stored[at])
+    prove stored[opening.size..opening.size + body.size] == body.with_item_at(within, stored[at])
+  }
 }
 
 spec fn differs_only_at(stored: [u8], written: [u8], at: Int) -> Bool {

@@ -8,11 +8,43 @@ const twelve = Manifest {
   ]),
 }
 
+// The checksum here was worked out by zlib.
 test "the stored form stays as it is" {
+  expect twelve.encode()
+    == `{"manifest":{"checkpoint":12,"positions":{"count":[],"scan":[{"partition":"depot-7","offset":1200}]}},"crc32":"6d22db77"}`
+}
+
+test "the form that earlier releases wrote still reads back" {
   manifest = Manifest.decode(sample)
   expect manifest.checkpoint == 7
   expect manifest.positions["scan"] == [Position { partition: "a", offset: u64.max_value() }]
-  expect manifest.encode() == sample
+  expect json.encode(manifest) == sample
+}
+
+test "any manifest in the earlier form reads back the same" (manifest: Manifest) {
+  expect Manifest.decode(json.encode(manifest)) == manifest
+}
+
+test "no name makes one form pass for the other" {
+  name = each("manifest", "crc32", opening, checksum_label, twelve.encode())
+  is_source = each(false, true)
+  for padding in 0..closing_size {
+    tail = name + "0".repeat(padding)
+    positions: List<Position> = if is_source {
+      [Position { partition: tail, offset: 0 }]
+    } else {
+      []
+    }
+
+    manifest = Manifest { checkpoint: 1, positions: Map.of_pairs([(tail, positions)]) }
+    expect Manifest.decode(json.encode(manifest)) == manifest
+    expect_every_cut_refused(manifest.encode())
+  }
+}
+
+test "a manifest that was stored as a line reads back" {
+  ending = each("\n", "\r\n")
+  expect Manifest.decode("{each(twelve.encode(), json.encode(twelve))}{ending}") == twelve
 }
 
 test "a manifest reads back the same" (manifest: Manifest) {
@@ -32,6 +64,7 @@ test "a manifest is refused if a position is missing, impossible or ambiguous" {
     `{"checkpoint":7,"positions":{"scan":[{"partition":"a","offset":1}],"scan":[]}}`,
   )
   expect Manifest.decode(text) fails DamagedManifest { .. }
+  expect Manifest.decode("{opening}{text}{closing(text)}") fails DamagedManifest { .. }
 }
 
 test "a manifest is refused if storage has changed a digit" {

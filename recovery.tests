@@ -67,3 +67,21 @@ test "only the latest manifest has to fit, and its stages may be in any order" {
   latest = manifest_of(2, ["count", "scan"])
   expect restart([manifest_of(1, ["old"]), latest]).resume_from == latest
 }
+
+test "a pipeline that upgrades resumes from its old manifest, even one that repeats a partition" {
+  first = Position { partition: "depot-7", offset: 1200 }
+  (text, scan): (Text, List<Position>) = each(
+    (
+      `{"checkpoint":12,"positions":{"count":[],"scan":[{"partition":"depot-7","offset":1200}]}}`,
+      [first],
+    ),
+    (
+      `{"checkpoint":12,"positions":{"count":[],"scan":[{"partition":"depot-7","offset":1200},{"partition":"depot-7","offset":900}]}}`,
+      [first, Position { ..first, offset: 900 }],
+    ),
+  )
+  again = restart([Manifest.decode(text)], [12])
+  expect again.actions == [:commit(12)]
+  expect again.resume_from
+    == Manifest { checkpoint: 12, positions: Map.of_pairs([("count", []), ("scan", scan)]) }
+}

@@ -245,14 +245,18 @@ fn a_restart_is_refused_until_an_altered_manifest_is_put_back() {
     let written = fs::read_to_string(&manifest).unwrap();
     let north = r#""north":[{"partition":"scans","offset":"#;
     let at = written.find(north).unwrap() + north.len();
-    let mut altered = written.clone().into_bytes();
-    altered[at] = if altered[at] == b'1' { b'2' } else { b'1' };
-    fs::write(&manifest, altered).unwrap();
+    let other_digit = if written.as_bytes()[at] == b'1' { b'2' } else { b'1' };
+    let not_utf8 = 0xb1;
+    for byte in [other_digit, not_utf8] {
+        let mut altered = written.clone().into_bytes();
+        altered[at] = byte;
+        fs::write(&manifest, altered).unwrap();
 
-    let before = files();
-    let complaint = refusal(&folder);
-    assert!(complaint.starts_with("the manifest is damaged: "), "{complaint}");
-    assert_eq!(files(), before);
+        let before = files();
+        let complaint = refusal(&folder);
+        assert!(complaint.starts_with("the manifest is damaged: "), "{complaint}");
+        assert_eq!(files(), before);
+    }
 
     plant(&manifest, &written);
     assert!(finish(&folder, &[]).starts_with("resuming from checkpoint"));

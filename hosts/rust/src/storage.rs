@@ -40,9 +40,9 @@ impl Storage {
 
             // The last run may have crashed between renaming a manifest and syncing its folder.
             File::open(self.folder(checkpoint))?.sync_all()?;
-            if self.folder(checkpoint).join("manifest").try_exists()? {
-                let text = self.read(checkpoint, "manifest")?;
-                stored.manifests.push(Manifest::decode(text.as_bytes())?);
+            let manifest = self.folder(checkpoint).join("manifest");
+            if manifest.try_exists()? {
+                stored.manifests.push(Manifest::decode(&fs::read(manifest)?)?);
             }
         }
         Ok(stored)

@@ -25,6 +25,20 @@ fn begun() -> Aligner {
 
 fn scans(offset: u64) -> List<Position> { [Position { partition: "scans", offset }] }
 
+const from_scan = Input { stage: "count", from: "scan" }
+
+// Returns an aligner for a scanner and a counter, whose first checkpoint has just begun.
+fn begun_pair() -> Aligner {
+  stages = [Stage { name: "scan", inputs: [] }, Stage { name: "count", inputs: ["scan"] }]
+  var aligner = start(stages, Settings { timeout: 30s }, Stored {}).aligner
+  _ = aligner.report(:begin(0s))
+  aligner
+}
+
+fn positions_at(pairs: [(Text, u64)]) -> List<Position> {
+  pairs.map(((partition, offset)) => Position { partition, offset })
+}
+
 fn Aligner.deliver_markers(edit self, checkpoint: Checkpoint) {
   for input in [from_north, from_south, from_count] {
     _ = @report(:marker_arrived(input, checkpoint))
@@ -147,6 +161,41 @@ test "a snapshot may be reported again, but not with other positions" {
   aligner.save_everywhere(1)
   expect aligner.report(:saved("north", 1, [])) == []
   expect aligner.report(:saved("north", 1, scans(41))) fails :already_saved("north", 1)
+}
+
+test "two positions for one partition are refused, and the stage may report again" {
+  var aligner = begun_pair()
+  repeats = positions_at([("a", 1), ("b", 2), ("b", 2), ("a", 3)])
+  expect aligner.report(:saved("scan", 1, repeats)) fails :repeated_partition("scan", "b")
+
+  scan = positions_at([("a", 3), ("A", 2)])
+  expect aligner.report(:saved("scan", 1, scan)) == []
+  expect aligner.report(:marker_arrived(from_scan, 1)) == [:save("count", 1)]
+
+  count = positions_at([("a", 7)])
+  manifest = Manifest { checkpoint: 1, positions: Map.of_pairs([("scan", scan), ("count", count)]) }
+  expect aligner.report(:saved("count", 1, count)) == [:store_manifest(manifest)]
+}
+
+test "a repeated partition matters only in a snapshot that would count, and the deadline runs on" {
+  var aligner = begun_pair()
+  repeats = positions_at([("a", 1), ("a", 2)])
+  expect aligner.report(:saved("count", 1, repeats)) fails :not_told_to_save("count", 1)
+  expect aligner.report(:saved("scan", 1, repeats)) fails :repeated_partition("scan", "a")
+  expect aligner.report(:tick(30s)) == [:abandoned(1, :timed_out(["count", "scan"])), :delete(1)]
+  expect aligner.report(:saved("scan", 1, repeats)) == [:delete(1)]
+}
+
+test "a repeated partition from a stage that has saved is treated as any other second report" {
+  var aligner = begun_pair()
+  repeats = positions_at([("a", 1), ("a", 1)])
+  _ = aligner.report(:saved("scan", 1, repeats[..1]))
+  expect aligner.report(:saved("scan", 1, repeats)) fails :already_saved("scan", 1)
+
+  _ = aligner.report(:marker_arrived(from_scan, 1))
+  _ = aligner.report(:saved("count", 1, []))
+  expect aligner.report(:manifest_stored(1)) == [:commit(1)]
+  expect aligner.report(:saved("scan", 1, repeats)) == []
 }
 
 test "a complete checkpoint is deleted only when enough later ones are complete" {

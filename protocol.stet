@@ -58,6 +58,8 @@ pub type Refusal =
   | already_saved(stage: Text, checkpoint: Checkpoint)
   // Some stage hasn't saved this checkpoint, so it has no manifest to store.
   | no_manifest(Checkpoint)
+  // This stage gave two positions for one partition, so a restart couldn't tell where to resume.
+  | repeated_partition(stage: Text, partition: Text)
 
 pub Refusal is Shown {
   fn text(self) -> Text {
@@ -71,6 +73,7 @@ pub Refusal is Shown {
       :not_told_to_save(stage, checkpoint) => "{stage} wasn't told to save checkpoint {checkpoint}"
       :already_saved(stage, checkpoint) => "{stage} has already saved checkpoint {checkpoint}"
       :no_manifest(checkpoint) => "checkpoint {checkpoint} has no manifest to store"
+      :repeated_partition(stage, partition) => "{stage} gave two positions for {partition}"
     }
   }
 }

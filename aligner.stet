@@ -2,7 +2,7 @@
 // restart has one consistent place to resume. The pipeline reports each `Event`, and carries out
 // the `Action`s that come back. It keeps the records, the threads, the storage and the clock.
 
-import ./manifest { Manifest, Position }
+import ./manifest { Manifest, Position, has_distinct_partitions }
 import ./protocol { Action, Checkpoint, Event, Refusal }
 import ./recovery { CannotResume, Stored }
 import ./retention { KeepCount, Retention }
@@ -275,6 +275,15 @@ export fn Aligner.report(edit self, event: Event) -> List<Action> fails Refusal 
         @is_faithful(manifest)
           and @is_storing(manifest.checkpoint)
           and not (old self).is_storing(manifest.checkpoint)
+      }
+    }
+  }
+
+  // It never leaves a restart with two places to resume one partition.
+  claim if succeeds {
+    every action in result {
+      if action is :store_manifest(manifest) {
+        every _, positions in manifest.positions { has_distinct_partitions(positions) }
       }
     }
   }

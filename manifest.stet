@@ -8,6 +8,12 @@ import ./protocol { Checkpoint }
 // Where a stage will go on reading something outside the pipeline, such as a log or a file.
 pub data Position { partition: Text, offset: u64 }
 
+pub spec fn has_distinct_partitions(positions: [Position]) -> Bool {
+  every i in 0..positions.size {
+    every j in 0..i { positions[i].partition != positions[j].partition }
+  }
+}
+
 pub data Manifest {
   checkpoint: Checkpoint,
   // Every stage, with the positions that it reported when it saved.

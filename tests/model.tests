@@ -86,6 +86,11 @@ fn Model.check(self, event: Event) fails Refusal {
       if @attempt.snapshots.get(stage) is some(first) and first != positions {
         fail :already_saved(stage, number)
       }
+
+      partitions = positions.map(position => position.partition)
+      for at, partition in partitions {
+        if partitions[..at].has(partition) { fail :repeated_partition(stage, partition) }
+      }
     }
     :save_failed(stage, number) if @has_manifest(number) => fail :already_saved(stage, number)
     :manifest_stored(number) if not @has_manifest(number) => fail :no_manifest(number)
@@ -159,9 +164,22 @@ fn random_event(edit rng: random.Rng, now: Duration, latest: Checkpoint) -> Even
     6..=25 => :tick(now)
     26..=55 => :begin(now)
     56..=85 => :manifest_stored(number)
-    86..=185 => :saved(stage, number, [Position { partition: "scans", offset: u64(rng.below(2)) }])
+    86..=185 => :saved(stage, number, random_positions(edit rng))
     else => :marker_arrived(input, number)
   }
+}
+
+// Most stages give one position, so that a second report is often the same as the first.
+fn random_positions(edit rng: random.Rng) -> List<Position> {
+  if rng.below(4) > 0 {
+    return [Position { partition: "scans", offset: u64(rng.below(2)) }]
+  }
+
+  partitions: List<Text> = ["scans", "Scans", "scans ", ""]
+  List.filled_by(rng.below(6), _ => Position {
+    partition: partitions[rng.below(partitions.size)],
+    offset: u64(rng.below(2)),
+  })
 }
 
 fn random_name(edit rng: random.Rng) -> Text {

@@ -1,8 +1,7 @@
 # Notes
 
 ## Open questions
-- **May a stage give two positions for one partition?** Both are accepted, and come back at a restart.
-  The alternative is to refuse that `Saved`.
+None.
 
 ## Rules that must always hold
 1. A stage saves only after the same marker has arrived on all its live inputs.
@@ -16,6 +15,7 @@
 9. A manifest that `encode` writes never reads back as a different one because one byte changed or it
    was cut short.
 10. Every manifest that an earlier release wrote still reads back the same.
+11. No manifest that a run hands out gives a stage two positions for one partition.
 
 ## Other rules
 - The library numbers the checkpoints, going on from the highest number in storage, or from 1.
@@ -38,6 +38,11 @@
   older one, which would repeat committed output. To add or remove a stage, first decode, change and
   encode that manifest. Only the stages' names are compared, so the streams between them may change.
 - Positions come back as they were reported. Any stage may have some, and a source needn't.
+- A `Saved` that would count as its stage's snapshot is refused as `RepeatedPartition` if it lists a
+  partition twice, even at one offset. That names the one whose second mention comes first. The stage
+  may report again before the deadline. Every other answer to a `Saved` takes priority over this one.
+- Partitions' names are compared exactly, and two stages may use the same one.
+- A stored manifest that repeats a partition still decodes, and a restart returns both positions.
 
 ## The sample pipeline
 - It won't start if a numbered entry in its folder is anything but a folder of its own files, since

@@ -56,7 +56,7 @@ fn main() -> Result<(), Box<dyn std::error::Error>> {
 | `Tick` | Regularly, or at `aligner.deadline()`, so that a slow checkpoint is abandoned. |
 | `MarkerArrived` | A stage reads a marker. It acts on the answer before it reads that input again. |
 | `InputEnded` | A stage has handled the last record of an input. |
-| `Saved`, `SaveFailed` | A stage's snapshot is durable, or won't be. |
+| `Saved`, `SaveFailed` | A stage's snapshot is durable, or won't be. A `Saved` that lists a partition twice is refused as `RepeatedPartition`, and can be reported again. |
 | `ManifestStored` | The manifest is durable, which makes its checkpoint complete. |
 
 | Action | What the pipeline does |
@@ -113,8 +113,8 @@ These hold for any stages and any events, in any order. The claims are on `Align
   another. It resumes only after the stage is told to save or the checkpoint is abandoned, and a
   stage that's told to save has no input left paused.
 - **Committing.** The last stage's snapshot brings the manifest, which has every stage, with the
-  positions that were first accepted from it. A run commits a new checkpoint exactly when that
-  manifest is first reported stored.
+  positions that were first accepted from it, and never gives a stage two for one partition. A run
+  commits a new checkpoint exactly when that manifest is first reported stored.
 - **Abandoning.** Abandoning a checkpoint resumes every paused input, and deletes that checkpoint.
   Until every stage has saved, a failed save abandons it, and so does a tick once the timeout has
   passed since its `Begin`. Nothing else does. While any input is paused there's a deadline.
@@ -154,4 +154,4 @@ other value, such as `Duration::MAX`, gets `Error::Call`.
 - That the manifests of earlier releases read back the same.
 - Size. With a million streams, a checkpoint took about a second of the library's time. A chain of
   100,000 stages restarts from its manifest. Keeping a million checkpoints is about as quick as
-  keeping one.
+  keeping one. A `Saved` with 200,000 partitions takes 5 to 15 ms.

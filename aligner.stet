@@ -2,7 +2,7 @@
 // restart has one consistent place to resume. The pipeline reports each `Event`, and carries out
 // the `Action`s that come back. It keeps the records, the threads, the storage and the clock.
 
-import ./manifest { Manifest, Position, has_distinct_partitions }
+import ./manifest { Manifest, Position, first_repeat, has_distinct_partitions }
 import ./protocol { Action, Checkpoint, Event, Refusal }
 import ./recovery { CannotResume, Stored }
 import ./retention { KeepCount, Retention }
@@ -429,6 +429,7 @@ export fn Aligner.report(edit self, event: Event) -> List<Action> fails Refusal 
   claim if succeeds { @told == old @told + result }
 
   @history = proof_only(@history + [event])
+  proof unfold Aligner.answer
   actions = @answer(event)
   @told = proof_only(@told + actions)
   actions
@@ -444,6 +445,17 @@ fn Aligner.answer(edit self, event: Event) -> List<Action> fails Refusal {
             and not (old self).is_past_alignment(stage, checkpoint)
             and @is_past_alignment(stage, checkpoint)
         }
+      }
+    }
+  }
+
+  // `report`'s claims about pauses are too slow to prove without this one.
+  claim if succeeds {
+    every input: Input {
+      if result.has(:resume(input)) {
+        (old self).is_paused(input)
+          and not @is_paused(input)
+          and ends_alignment(result[0], input.stage)
       }
     }
   }
@@ -478,6 +490,11 @@ spec fn Aligner.reason_to_refuse(self, event: Event) -> Refusal? {
     :saved(stage, number, positions)
       if @snapshot(stage, number) is some(first) and first != positions =>
         :already_saved(stage, number)
+    :saved(stage, number, positions)
+      if @round?.checkpoint == number
+        and @snapshot(stage, number) is none
+        and first_repeat(positions) is some(at) =>
+          :repeated_partition(stage, positions[at].partition)
     :save_failed(stage, number) if @has_manifest(number) => :already_saved(stage, number)
     :manifest_stored(number) if not @has_manifest(number) => :no_manifest(number)
     else => none

@@ -9,9 +9,37 @@ import ./protocol { Checkpoint }
 pub data Position { partition: Text, offset: u64 }
 
 pub spec fn has_distinct_partitions(positions: [Position]) -> Bool {
+  opaque
   every i in 0..positions.size {
     every j in 0..i { positions[i].partition != positions[j].partition }
   }
+}
+
+// The index of the first position whose partition an earlier one has too.
+pub spec fn first_repeat(positions: [Position]) -> Int? {
+  opaque
+  range_list(0, positions.size)
+    .find_where(at => positions[..at].any(earlier => earlier.partition == positions[at].partition))
+}
+
+// Finds that index in one pass, since a stage may have very many partitions.
+pub fn find_repeat(positions: [Position]) -> Int? {
+  claim result == first_repeat(positions)
+  claim (result is none) == has_distinct_partitions(positions)
+
+  var seen = Set<Str>()
+  seen.reserve(positions.size)
+  for at, position in positions {
+    invariant every name: Text {
+      seen.has(name) == positions[..at].any(earlier => earlier.partition == name)
+    }
+
+    invariant has_distinct_partitions(positions[..at])
+
+    if not seen.add(position.partition) { return at }
+  }
+
+  none
 }
 
 pub data Manifest {

@@ -1,6 +1,6 @@
 // One checkpoint on its way through the pipeline.
 
-import ./manifest { Manifest, Position }
+import ./manifest { Manifest, Position, find_repeat, has_distinct_partitions }
 import ./protocol { Action, Checkpoint, Reason, Refusal }
 import ./topology { Input, Topology }
 
@@ -22,6 +22,7 @@ pub type Round {
     @gates.has(stage) == (@unsaved.has(stage) or @saved.has(stage))
   }
   claim every stage in @unsaved { not @saved.has(stage) }
+  claim every _, positions in @saved { has_distinct_partitions(positions) }
   claim every stage, gate in @gates {
     every input in gate.paused { input.stage == stage }
   }
@@ -132,6 +133,8 @@ pub fn Round.add_snapshot(edit self, stage: Str, positions: [Position]) -> List<
     if earlier != positions { fail :already_saved(stage, @checkpoint) }
     return []
   }
+
+  if find_repeat(positions) is some(at) { fail :repeated_partition(stage, positions[at].partition) }
 
   @unsaved.swap_remove(stage)
   @saved[stage] = positions

@@ -1,0 +1,42 @@
+//! Looking for a repeated partition mustn't slow down a stage that has very many.
+
+use std::time::{Duration, Instant};
+use stet_aligner::stet::{Error, Micros};
+use stet_aligner::{start, Aligner, Event, Position, Refusal, Settings, Stage, Stored};
+
+fn begun() -> Aligner {
+    let stages = [Stage { name: "scan".into(), inputs: vec![] }];
+    let settings = Settings { timeout: Micros(1), keep: 1 };
+    let mut aligner = start(&stages, &settings, &Stored::default()).unwrap().aligner;
+    aligner.report(&Event::Begin { now: Micros(0) }).unwrap();
+    aligner
+}
+
+fn saved(depots: impl Iterator<Item = u64>) -> Event {
+    let positions = depots.map(|n| Position { partition: format!("depot-{n}"), offset: n });
+    Event::Saved { stage: "scan".into(), checkpoint: 1, positions: positions.collect() }
+}
+
+fn best_time(partitions: u64) -> Duration {
+    let event = saved(0..partitions);
+    let times = (0..5).map(|_| {
+        let (mut aligner, clock) = (begun(), Instant::now());
+        aligner.report(&event).unwrap();
+        clock.elapsed()
+    });
+    times.min().unwrap()
+}
+
+#[test]
+fn the_time_for_each_partition_does_not_grow_with_their_number() {
+    let (few, many) = (best_time(500), best_time(200_000));
+    assert!(many / 200_000 < few / 500 * 20, "{many:?}, against {few:?}");
+}
+
+#[test]
+fn a_repeat_at_the_end_of_a_long_report_is_named() {
+    let error = begun().report(&saved((0..200_000).chain([7]))).unwrap_err();
+    let refusal = Refusal::RepeatedPartition { stage: "scan".into(), partition: "depot-7".into() };
+    assert!(matches!(&error, Error::Failed(found) if *found == refusal));
+    assert_eq!(error.to_string(), "scan gave two positions for depot-7");
+}

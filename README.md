@@ -154,4 +154,4 @@ other value, such as `Duration::MAX`, gets `Error::Call`.
 - That the manifests of earlier releases read back the same.
 - Size. With a million streams, a checkpoint took about a second of the library's time. A chain of
   100,000 stages restarts from its manifest. Keeping a million checkpoints is about as quick as
-  keeping one. A `Saved` with 200,000 partitions takes 5 to 15 ms.
+  keeping one. A `Saved` with 200,000 partitions takes about 5 to 20 ms.

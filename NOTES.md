@@ -5,7 +5,8 @@ None.
 
 ## Rules that must always hold
 1. A stage saves only after the same marker has arrived on all its live inputs.
-2. Output is committed only for a checkpoint that every stage has saved, and that a restart would find.
+2. Output is committed only for a checkpoint that every stage of its run has saved, and that a restart
+   would find.
 3. Abandoning a checkpoint resumes every paused input.
 4. The latest complete checkpoint is never deleted, nor any other of the latest `keep`.
 5. An input whose marker came early stays paused until its stage saves or the checkpoint is abandoned.
@@ -16,6 +17,11 @@ None.
    was cut short.
 10. Every manifest that an earlier release wrote still reads back the same.
 11. No manifest that a run hands out gives a stage two positions for one partition.
+12. Each snapshot and each position of the latest checkpoint goes to exactly one stage, unaltered,
+    unless the plan removes that snapshot or retires that position.
+13. A plan's changes never apply to a checkpoint that was taken under that plan.
+14. With no plan, a restart resumes exactly when the latest manifest has just the pipeline's stages,
+    and no other contradicts it.
 
 ## Other rules
 - The library numbers the checkpoints, going on from the highest number in storage, or from 1.
@@ -34,19 +40,32 @@ None.
 - A marker or a snapshot from a stage that wasn't told to save the current checkpoint is refused, and
   so is a marker on an input that has ended.
 - A restart makes every input live again, so a source that had finished ends its streams again.
-- A restart is refused if the stages aren't those of the latest manifest. It never falls back to an
-  older one, which would repeat committed output. To add or remove a stage, first decode, change and
-  encode that manifest. Only the stages' names are compared, so the streams between them may change.
+- A restart never falls back to an older manifest, which would repeat committed output. Only the
+  stages' names are compared, so the streams between them may change without a plan.
 - Positions come back as they were reported. Any stage may have some, and a source needn't.
 - A `Saved` that would count as its stage's snapshot is refused as `RepeatedPartition` if it lists a
   partition twice, even at one offset. That names the one whose second mention comes first. The stage
   may report again before the deadline. Every other answer to a `Saved` takes priority over this one.
 - Partitions' names are compared exactly, and two stages may use the same one.
 - A stored manifest that repeats a partition still decodes, and a restart returns both positions.
+  A plan moves or retires them together, and they don't clash with each other.
+
+## Plans
+- Of several faults, `StageAdded` names the first in the pipeline's list, and `StageRemoved` the first
+  in the manifest, which from Rust is in order of name. `PositionLost` and `PartitionClash` name the
+  first by stage's name, and then by partition's. Names are ordered by their UTF-8 bytes.
+- An `Add` is judged against the whole plan, so it's the bad change even if the `Rename` to its stage
+  comes later, or is bad too.
+- A stage may be renamed to its own name, and a position moved to where it would have gone anyway.
+- A `Move` doesn't stand in for an `Add`, and a stage that's removed but still in the pipeline needs one.
+- Versions don't wrap, so a plan of version 0 never applies.
+- A version other than 0 is only believed under a checksum. A manifest that has one without is damaged.
 
 ## The sample pipeline
 - It won't start if a numbered entry in its folder is anything but a folder of its own files, since
-  it would delete that as a checkpoint. It leaves other names alone.
+  it would delete that as a checkpoint. The files of both its versions count as its own. It leaves
+  other names alone.
+- `missing-marker` loses a marker of checkpoint 1, or in the second version, of the run's first.
 - Only one run uses a folder at a time. Another is refused, and doesn't wait.
 - It won't start if the ledger lacks lines that the latest checkpoint can't restore, or has more than
   that checkpoint covers. It checks their number and size, and not their text.

@@ -2,7 +2,7 @@
 // restart has one consistent place to resume. The pipeline reports each `Event`, and carries out
 // the `Action`s that come back. It keeps the records, the threads, the storage and the clock.
 
-import ./manifest { Manifest, Position, first_repeat, has_distinct_partitions }
+import ./manifest { Manifest, Position, Version, first_repeat, has_distinct_partitions }
 import ./protocol { Action, Checkpoint, Event, Refusal }
 import ./recovery { CannotResume, Stored }
 import ./retention { KeepCount, Retention }
@@ -23,6 +23,8 @@ pub type Aligner {
   topology: Topology,
   timeout: Timeout,
   retention: Retention,
+  // What each manifest of this run records.
+  version: Version,
   last_begun: Checkpoint,
   // The checkpoint that's under way.
   round: Round? = none,
@@ -172,7 +174,8 @@ export fn start(stages: [Stage], settings: Settings, stored: Stored) -> Start
   }
 
   last_begun = found.last() else 0
-  aligner = Aligner { topology, timeout: settings.timeout, retention, last_begun }
+  version = resume_from?.version else 0
+  aligner = Aligner { topology, timeout: settings.timeout, retention, version, last_begun }
   Start { aligner, resume_from, actions }
 }
 
@@ -565,7 +568,7 @@ fn Aligner.begin(edit self, now: Duration) -> List<Action> fails Refusal {
   if @round is some(running) { fail :busy(running.checkpoint) }
   @last_begun = @last_begun.checked_add(1) else fail :out_of_numbers
 
-  round = Round(@last_begun, now + @timeout, @topology)
+  round = Round(@last_begun, @version, now + @timeout, @topology)
   actions = round.first_saves()
   @round = round
   actions

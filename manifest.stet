@@ -42,13 +42,23 @@ pub fn find_repeat(positions: [Position]) -> Int? {
   none
 }
 
+// Numbers the plans of a pipeline, so that none applies twice.
+pub type Version = u64
+
 pub data Manifest {
   checkpoint: Checkpoint,
+  // The version of the plan that the checkpoint was taken under. Store it with the rest, or a
+  // restart may apply that plan again.
+  version: Version = 0,
   // Every stage, with the positions that it reported when it saved.
   positions: Map<Text, List<Position>>,
 }
 
-Manifest is Json { is_saved = true }
+// Version 0 is left out, so that a pipeline can go back to the release before until it has a plan.
+Manifest is Json {
+  is_saved = true
+  omits_defaults = true
+}
 
 pub data DamagedManifest { detail: Text }
 
@@ -71,7 +81,18 @@ export fn Manifest.encode(self) -> Text {
 // since its output may be committed.
 export fn Manifest.decode(bytes: [u8]) -> Manifest fails DamagedManifest {
   text = bytes.trim_end()  // A pipeline may have stored it as a line.
-  body = if has_checksum(text) { checked_body(text) } else { bytes }
+  if has_checksum(text) { return parse(checked_body(text)) }
+
+  // No release wrote a version without a checksum, and a wrong one could apply a plan twice.
+  manifest = parse(bytes)
+  if manifest.version != 0 {
+    fail DamagedManifest { detail: "its version has no checksum" }
+  }
+
+  manifest
+}
+
+fn parse(body: [u8]) -> Manifest fails DamagedManifest {
   json.decode_strict<Manifest>(body) catch error { fail DamagedManifest { detail: "{error}" } }
 }
 
@@ -96,7 +117,7 @@ fn closing(body: [u8]) -> Text {
   "{checksum_label}{codec.hex(crc.crc32(0, body).be_bytes())}\"}"
 }
 
-// Whatever manifest is stored, a restart reads the same checkpoint and positions from it.
+// Whatever manifest is stored, a restart reads the same checkpoint, version and positions from it.
 pub proof fn reads_back(manifest: Manifest) { claim Manifest.decode(manifest.encode()) == manifest }
 
 // If storage changes any one byte of a manifest, a restart doesn't believe it.

@@ -22,7 +22,30 @@ test "the form that earlier releases wrote still reads back" {
 }
 
 test "any manifest in the earlier form reads back the same" (manifest: Manifest) {
-  expect Manifest.decode(json.encode(manifest)) == manifest
+  earlier = Manifest { ..manifest, version: 0 }
+  expect Manifest.decode(json.encode(earlier)) == earlier
+}
+
+test "the manifests that are already stored are version 0" {
+  body = `{"checkpoint":12,"positions":{"count":[],"scan":[{"partition":"depot-7","offset":1200}]}}`
+  text = each(body, "\{\"manifest\":{body},\"crc32\":\"6d22db77\"}")
+  expect Manifest.decode(text) == Manifest { ..twelve, version: 0 }
+}
+
+// The checksum here was worked out by zlib too.
+test "a version is stored under the checksum" {
+  manifest = Manifest { ..twelve, version: 1 }
+  text = manifest.encode()
+  expect text
+    == `{"manifest":{"checkpoint":12,"version":1,"positions":{"count":[],"scan":[{"partition":"depot-7","offset":1200}]}},"crc32":"e26ea628"}`
+  expect Manifest.decode(text) == manifest
+  expect Manifest.decode(text.replace(`"version":1`, `"version":0`)) fails DamagedManifest { .. }
+  expect Manifest.decode(text.replace(`"version":1,`, "")) fails DamagedManifest { .. }
+}
+
+test "a version without a checksum is refused" {
+  manifest = Manifest { ..twelve, version: each(1, u64.max_value()) }
+  expect Manifest.decode(json.encode(manifest)) fails DamagedManifest { .. }
 }
 
 test "no name makes one form pass for the other" {

@@ -85,3 +85,17 @@ test "a pipeline that upgrades resumes from its old manifest, even one that repe
   expect again.resume_from
     == Manifest { checkpoint: 12, positions: Map.of_pairs([("count", []), ("scan", scan)]) }
 }
+
+test "a run's manifests keep the version of the one that it resumed from" {
+  manifests = [Manifest { ..manifest_of(1), version: 9 }, Manifest { ..manifest_of(2), version: 4 }]
+  var aligner = restart(manifests).aligner
+  _ = aligner.report(:begin(0s))
+  _ = aligner.report(:marker_arrived(Input { stage: "count", from: "scan" }, 3))
+  _ = aligner.report(:saved("scan", 3, []))
+  expect aligner.report(:saved("count", 3, [])) is [:store_manifest(Manifest { version: 4, .. })]
+}
+
+test "manifests that differ only in their versions conflict" {
+  manifests = [manifest_of(2), Manifest { ..manifest_of(2), version: 1 }]
+  expect restart(manifests) fails :conflicting_manifests(2)
+}

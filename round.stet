@@ -1,6 +1,6 @@
 // One checkpoint on its way through the pipeline.
 
-import ./manifest { Manifest, Position, find_repeat, has_distinct_partitions }
+import ./manifest { Manifest, Position, Version, find_repeat, has_distinct_partitions }
 import ./protocol { Action, Checkpoint, Reason, Refusal }
 import ./topology { Input, Topology }
 
@@ -13,6 +13,7 @@ type Gate {
 
 pub type Round {
   pub readonly checkpoint: Checkpoint,
+  pub readonly version: Version,
   pub readonly deadline: Duration,
   gates: Map<Text, Gate>,
   pub readonly unsaved: Set<Text>,
@@ -30,8 +31,15 @@ pub type Round {
     if gate.awaited.is_empty() { gate.paused.is_empty() } else { @unsaved.has(stage) }
   }
 
-pub fn Round.new(checkpoint: Checkpoint, deadline: Duration, topology: Topology) -> Round {
-  claim result.checkpoint == checkpoint and result.deadline == deadline
+pub fn Round.new(
+  checkpoint: Checkpoint,
+  version: Version,
+  deadline: Duration,
+  topology: Topology,
+) -> Round {
+  claim result.checkpoint == checkpoint
+    and result.version == version
+    and result.deadline == deadline
   claim every input: Input { result.awaits(input) == topology.is_live(input) }
   claim every stage: Text { result.has_stage(stage) == topology.has_stage(stage) }
   claim result.saved.is_empty()
@@ -52,7 +60,7 @@ pub fn Round.new(checkpoint: Checkpoint, deadline: Duration, topology: Topology)
     gates[stage] = Gate { awaited: senders }
   }
 
-  Round { checkpoint, deadline, gates, unsaved: Set.of(topology.senders.keys()) }
+  Round { checkpoint, version, deadline, gates, unsaved: Set.of(topology.senders.keys()) }
 }
 
 // Tells the stages that have no marker to wait for to save.
@@ -139,7 +147,7 @@ pub fn Round.add_snapshot(edit self, stage: Str, positions: [Position]) -> List<
   @unsaved.swap_remove(stage)
   @saved[stage] = positions
   if not @is_fully_saved() { return [] }
-  [:store_manifest(Manifest { checkpoint: @checkpoint, positions: @saved })]
+  [:store_manifest(Manifest { checkpoint: @checkpoint, version: @version, positions: @saved })]
 }
 
 // Returns what the pipeline has to do if this checkpoint is given up.

@@ -27,8 +27,11 @@ fn times(stored: &Stored, keep: usize) -> (Duration, Duration) {
 
 #[test]
 fn keeping_a_long_history_slows_neither_a_restart_nor_a_checkpoint() {
-    let manifest =
-        |checkpoint| Manifest { checkpoint, positions: [("scan".into(), vec![])].into() };
+    let manifest = |checkpoint| Manifest {
+        checkpoint,
+        version: 0,
+        positions: [("scan".into(), vec![])].into(),
+    };
     let stored = Stored { manifests: (1..=HISTORY).map(manifest).collect(), checkpoints: vec![] };
 
     let (short, long) = (times(&stored, 1), times(&stored, HISTORY as usize));

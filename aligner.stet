@@ -2,6 +2,7 @@
 // restart has one consistent place to resume. The pipeline reports each `Event`, and carries out
 // the `Action`s that come back. It keeps the records, the threads, the storage and the clock.
 
+import ./assignment { Assignment, assign, empty_assignments }
 import ./manifest { Manifest, Position, Version, first_repeat, has_distinct_partitions }
 import ./protocol { Action, Checkpoint, Event, Refusal }
 import ./recovery { CannotResume, Stored }
@@ -83,9 +84,11 @@ pub type Aligner {
 
 pub data Start {
   aligner: Aligner,
-  // Each stage loads its snapshot of this checkpoint, and goes on from its positions. If there's
-  // none, the pipeline starts from the beginning.
+  // The manifest of the latest complete checkpoint, as it was stored. If there's none, the pipeline
+  // starts from the beginning.
   resume_from: Manifest?,
+  // For each stage, which snapshots of that checkpoint it loads, and the positions it goes on from.
+  assignments: Map<Text, Assignment>,
   // A commit that the crash may have cut short, and deletions of what's no longer needed. Any
   // uncommitted output from after `resume_from` has to be dropped, since it will be made again.
   actions: List<Action>,
@@ -163,7 +166,12 @@ export fn start(stages: [Stage], settings: Settings, stored: Stored) -> Start
   }
 
   topology = Topology(stages)
-  resume_from = stored.resume_point(topology)
+  resume_from = stored.resume_point()
+  assignments = match resume_from {
+    some(manifest) => assign(manifest, topology)
+    none => empty_assignments(topology)
+  }
+
   retention = Retention(settings.keep, stored.complete())
   found = stored.all()
 
@@ -176,7 +184,7 @@ export fn start(stages: [Stage], settings: Settings, stored: Stored) -> Start
   last_begun = found.last() else 0
   version = resume_from?.version else 0
   aligner = Aligner { topology, timeout: settings.timeout, retention, version, last_begun }
-  Start { aligner, resume_from, actions }
+  Start { aligner, resume_from, assignments, actions }
 }
 
 export fn Aligner.latest_complete(self) -> Checkpoint? { @retention.latest() }

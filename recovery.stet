@@ -32,36 +32,18 @@ pub CannotResume is Shown {
 }
 
 // Returns the manifest of the latest complete checkpoint.
-pub fn Stored.resume_point(self, topology: Topology) -> Manifest? fails CannotResume {
+pub fn Stored.resume_point(self) -> Manifest? fails CannotResume {
   claim if succeeds { @resumes_from(result) }
 
-  // It fails exactly when the latest manifest doesn't fit the stages, or another contradicts it.
-  claim if succeeds and result is some(manifest) { @is_usable(manifest, topology) }
+  // It fails exactly when another manifest contradicts that one.
+  claim if succeeds and result is some(manifest) { not @contradicts(manifest) }
   claim if fails {
-    any manifest in @manifests {
-      @resumes_from(manifest) and not @is_usable(manifest, topology)
-    }
+    any manifest in @manifests { @resumes_from(manifest) and @contradicts(manifest) }
   }
 
   latest = try @manifests.max_by(manifest => manifest.checkpoint)
   if @manifests.any(other => other.checkpoint == latest.checkpoint and other != latest) {
     fail :conflicting_manifests(latest.checkpoint)
-  }
-
-  for stage, _ in topology.senders {
-    invariant every name: Text {
-      if topology.has_stage(name) and not _rest.has(name) { latest.positions.has(name) }
-    }
-
-    if not latest.positions.has(stage) { fail :stage_added(stage) }
-  }
-
-  for stage, _ in latest.positions {
-    invariant every name: Text {
-      if latest.positions.has(name) and not _rest.has(name) { topology.has_stage(name) }
-    }
-
-    if not topology.has_stage(stage) { fail :stage_removed(stage) }
   }
 
   latest
@@ -74,7 +56,13 @@ pub spec fn Stored.resumes_from(self, point: Manifest?) -> Bool {
 
 pub spec fn Stored.is_usable(self, manifest: Manifest, topology: Topology) -> Bool {
   every stage: Text { manifest.positions.has(stage) == topology.has_stage(stage) }
-    and every other in @manifests { other.checkpoint != manifest.checkpoint or other == manifest }
+    and not @contradicts(manifest)
+}
+
+pub spec fn Stored.contradicts(self, manifest: Manifest) -> Bool {
+  any other in @manifests {
+    other.checkpoint == manifest.checkpoint and other != manifest
+  }
 }
 
 // Whether these checkpoints all have manifests, and leave one out only for `count` later ones.

@@ -1,4 +1,5 @@
 import ./aligner { Settings, Start, start }
+import ./assignment { Assignment }
 import ./manifest { Position }
 import ./retention { KeepCount }
 import ./topology { Input, Stage }
@@ -20,6 +21,13 @@ fn restart(manifests: [Manifest], checkpoints: [Checkpoint] = [], keep: KeepCoun
 test "a first run starts from the beginning" {
   first = restart([])
   expect first.resume_from is none and first.actions == []
+  expect first.assignments == Map.of(stages, stage => (stage.name, Assignment {}))
+}
+
+test "a restart gives each stage its own snapshot and positions" {
+  positions: List<Position> = [Position { partition: "scans", offset: 2 }]
+  expect restart([manifest_of(2), manifest_of(1)]).assignments
+    == Map.of(stages, stage => (stage.name, Assignment { snapshots: [stage.name], positions }))
 }
 
 test "a restart resumes from the latest manifest, commits it again and clears away the rest" {
@@ -82,6 +90,7 @@ test "a pipeline that upgrades resumes from its old manifest, even one that repe
   )
   again = restart([Manifest.decode(text)], [12])
   expect again.actions == [:commit(12)]
+  expect again.assignments["scan"].positions == scan
   expect again.resume_from
     == Manifest { checkpoint: 12, positions: Map.of_pairs([("count", []), ("scan", scan)]) }
 }

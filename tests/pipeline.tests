@@ -60,8 +60,10 @@ fn Run.new(stages: [Stage], settings: Settings, storage: Storage) -> Run {
   for stage in stages {
     var worker = Worker {}
     if started.resume_from is some(manifest) {
-      worker.seen = storage.snapshots[manifest.checkpoint][stage.name]
-      worker.offset = manifest.positions[stage.name][0].offset
+      assignment = started.assignments[stage.name]
+      worker.seen =
+        assignment.snapshots.flat_map(name => storage.snapshots[manifest.checkpoint][name])
+      worker.offset = assignment.positions[0].offset
     }
 
     run.workers[stage.name] = worker

@@ -4,6 +4,7 @@
 
 import ./assignment { Assignment, assign, empty_assignments }
 import ./manifest { Manifest, Position, Version, first_repeat, has_distinct_partitions }
+import ./plan { Plan, changes_due }
 import ./protocol { Action, Checkpoint, Event, Refusal }
 import ./recovery { CannotResume, Stored }
 import ./retention { KeepCount, Retention }
@@ -98,6 +99,29 @@ pub data Start {
 // have stopped before its storage is listed, and its streams have to be emptied.
 export fn start(stages: [Stage], settings: Settings, stored: Stored) -> Start
     fails BadPipeline | CannotResume {
+  // **No plan.** It resumes exactly when the latest manifest has just these stages, and no other
+  // contradicts it.
+  claim if succeeds { stored.resumes_from(result.resume_from) }
+  claim if succeeds and result.resume_from is some(manifest) {
+    stored.is_usable(manifest, result.aligner.topology)
+  }
+
+  claim if fails BadPipeline(fault) { fault.is_true_of(stages) }
+  claim if fails CannotResume(_) {
+    any manifest in stored.manifests {
+      stored.resumes_from(manifest) and every topology: Topology {
+        if topology.matches(stages) { not stored.is_usable(manifest, topology) }
+      }
+    }
+  }
+
+  start_with_plan(stages, settings, stored, none)
+}
+
+// Starts a run as `start` does, but with a plan, the stages may differ from the latest
+// checkpoint's.
+export fn start_with_plan(stages: [Stage], settings: Settings, stored: Stored, plan: Plan?) -> Start
+    fails BadPipeline | CannotResume {
   // The aligner has exactly these stages, and all their inputs are live.
   claim if succeeds { result.aligner.topology.matches(stages) }
   claim if succeeds {
@@ -106,7 +130,7 @@ export fn start(stages: [Stage], settings: Settings, stored: Stored) -> Start
 
   // It fails only for a fault that the stages have, or a latest manifest that can't be used.
   claim if fails BadPipeline(fault) { fault.is_true_of(stages) }
-  claim if fails CannotResume(_) {
+  claim if fails CannotResume(_) and plan is none {
     any manifest in stored.manifests {
       stored.resumes_from(manifest) and every topology: Topology {
         if topology.matches(stages) { not stored.is_usable(manifest, topology) }
@@ -123,9 +147,7 @@ export fn start(stages: [Stage], settings: Settings, stored: Stored) -> Start
 
   // **Restart.** It resumes from the stored manifest with the highest number, if there is one.
   claim if succeeds { stored.resumes_from(result.resume_from) }
-  claim if succeeds and result.resume_from is some(manifest) {
-    stored.is_usable(manifest, result.aligner.topology)
-  }
+  claim if succeeds and result.resume_from is some(manifest) { not stored.contradicts(manifest) }
 
   claim if succeeds {
     result.aligner.latest_complete() == result.resume_from?.checkpoint
@@ -168,7 +190,7 @@ export fn start(stages: [Stage], settings: Settings, stored: Stored) -> Start
   topology = Topology(stages)
   resume_from = stored.resume_point()
   assignments = match resume_from {
-    some(manifest) => assign(manifest, topology)
+    some(manifest) => assign(manifest, topology, changes_due(plan, manifest.version))
     none => empty_assignments(topology)
   }
 
@@ -182,7 +204,7 @@ export fn start(stages: [Stage], settings: Settings, stored: Stored) -> Start
   }
 
   last_begun = found.last() else 0
-  version = resume_from?.version else 0
+  version = plan?.version else resume_from?.version else 0
   aligner = Aligner { topology, timeout: settings.timeout, retention, version, last_begun }
   Start { aligner, resume_from, assignments, actions }
 }

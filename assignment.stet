@@ -1,6 +1,7 @@
 // Shares out a checkpoint's snapshots and positions among the stages that resume from it.
 
 import ./manifest { Manifest, Position }
+import ./plan { Change, Decisions }
 import ./recovery { CannotResume }
 import ./topology { Topology }
 
@@ -17,17 +18,65 @@ pub fn empty_assignments(topology: Topology) -> Map<Text, Assignment> {
   Map.of(topology.senders.keys(), stage => (stage, Assignment {}))
 }
 
-// Gives each stage its own snapshot and positions.
-pub fn assign(manifest: Manifest, topology: Topology) -> Map<Text, Assignment> fails CannotResume {
-  for stage, _ in topology.senders {
-    if not manifest.positions.has(stage) { fail :stage_added(stage) }
-  }
+// Gives each snapshot and position to the stage that these changes mean it for.
+pub fn assign(manifest: Manifest, topology: Topology, changes: [Change]) -> Map<Text, Assignment>
+    fails CannotResume {
+  decisions = Decisions(changes)
+  if decisions.first_bad_change(manifest, topology) is some(at) { fail :bad_change(at) }
+  check_stages(manifest, topology, decisions)
+  check_positions(manifest, decisions)
 
   var assignments = empty_assignments(topology)
-  for stage, positions in manifest.positions {
-    if not topology.has_stage(stage) { fail :stage_removed(stage) }
-    assignments[stage] = Assignment { snapshots: [stage], positions }
+  for from in manifest.positions.keys().sorted() {
+    if decisions.snapshot_target(from) is some(to) {
+      assignments[to].snapshots.push(from)
+      assignments[to].positions.extend(manifest.positions[from])
+    }
   }
 
   assignments
+}
+
+fn check_stages(manifest: Manifest, topology: Topology, decisions: Decisions) fails CannotResume {
+  var targets = Set<Str>()
+  for from, _ in manifest.positions {
+    if decisions.snapshot_target(from) is some(to) { targets.add(to) }
+  }
+
+  for stage, _ in topology.senders {
+    if not targets.has(stage) and not decisions.adds(stage) { fail :stage_added(stage) }
+  }
+
+  for from, _ in manifest.positions {
+    if decisions.snapshot_target(from) is some(to) and not topology.has_stage(to) {
+      fail :stage_removed(from)
+    }
+  }
+}
+
+fn check_positions(manifest: Manifest, decisions: Decisions) fails CannotResume {
+  // Only a position that changes stage can bring a clash, so the rest are just looked up.
+  var lost = List<(Str, Str)>(), arrivals = Map<(Str, Str), Str>()
+  for from, positions in manifest.positions {
+    for position in positions {
+      match decisions.snapshot_target(from) {
+        some(to) => if to != from { arrivals[(to, position.partition)] = from }
+        none => lost.push((from, position.partition))
+      }
+    }
+  }
+
+  if lost.min() is some((stage, partition)) { fail :position_lost(stage, partition) }
+
+  var clashes = List<(Str, Str)>()
+  for from, positions in manifest.positions {
+    for position in positions {
+      to = decisions.snapshot_target(from) else continue
+      if arrivals.get((to, position.partition)) is some(other) and other != from {
+        clashes.push((to, position.partition))
+      }
+    }
+  }
+
+  if clashes.min() is some((stage, partition)) { fail :partition_clash(stage, partition) }
 }

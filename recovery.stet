@@ -1,6 +1,6 @@
 // Works out where a pipeline resumes, from what its storage holds.
 
-import ./manifest { Manifest }
+import ./manifest { Manifest, Version }
 import ./protocol { Checkpoint }
 import ./retention { is_ascending }
 import ./topology { Topology }
@@ -16,10 +16,18 @@ pub data Stored {
 pub type CannotResume =
   // The latest checkpoint has two manifests that differ.
   | conflicting_manifests(Checkpoint)
-  // The latest checkpoint has no snapshot of this stage.
+  // This stage gets no snapshot from the latest checkpoint, and no plan adds it.
   | stage_added(Text)
   // The latest checkpoint has a snapshot of this stage, whose state and output would be lost.
   | stage_removed(Text)
+  // The latest checkpoint has this version, which is neither the plan's nor the one before.
+  | wrong_version(Version)
+  // The change at this index, from 0, names something that isn't there, or goes against another.
+  | bad_change(Size)
+  // The plan removes this stage, and neither moves nor retires its position in this partition.
+  | position_lost(stage: Text, partition: Text)
+  // This stage would get positions in this partition from two stages of the latest checkpoint.
+  | partition_clash(stage: Text, partition: Text)
 
 pub CannotResume is Shown {
   fn text(self) -> Text {
@@ -27,6 +35,11 @@ pub CannotResume is Shown {
       :conflicting_manifests(checkpoint) => "checkpoint {checkpoint} has two different manifests"
       :stage_added(stage) => "{stage} is in the pipeline, but not in its latest checkpoint"
       :stage_removed(stage) => "{stage} is in the latest checkpoint, but not in the pipeline"
+      :wrong_version(version) =>
+        "the plan doesn't follow the latest checkpoint's version, {version}"
+      :bad_change(at) => "the plan's change at index {at} can't be made"
+      :position_lost(stage, partition) => "the position of {stage} in {partition} would be lost"
+      :partition_clash(stage, partition) => "{stage} would get {partition} from two stages"
     }
   }
 }

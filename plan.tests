@@ -1,0 +1,134 @@
+import ./aligner { Aligner, Settings, Start, start, start_with_plan }
+import ./assignment { Assignment }
+import ./manifest { Position }
+import ./protocol { Checkpoint }
+import ./recovery { Stored }
+import ./topology { Input, Stage }
+
+const settings = Settings { timeout: 10s }
+const d1 = Position { partition: "d1", offset: 1200 }
+const d2 = Position { partition: "d2", offset: 900 }
+const d3 = Position { partition: "d3", offset: 50 }
+
+// Returns some sources, and a counter that reads them all.
+fn pipeline(sources: List<Text>, counter: Str = "count") -> List<Stage> {
+  sources.map(name => Stage { name, inputs: [] }) + [Stage { name: counter, inputs: sources }]
+}
+
+const old_stages = pipeline(["north", "south"])
+const without_north = pipeline(["south"])
+
+// Returns the old pipeline's manifest.
+fn twelve(
+  north: List<Position> = [d1, d2],
+  south: List<Position> = [d3],
+  version: Version = 0,
+) -> Manifest {
+  positions: Map<Text, List<Position>> =
+    Map.of_pairs([("south", south), ("north", north), ("count", [])])
+  Manifest { checkpoint: 12, version, positions }
+}
+
+fn deploy(
+  stages: [Stage],
+  changes: List<Change>,
+  manifests: List<Manifest> = [twelve()],
+  version: Version = 1,
+) -> Start {
+  start_with_plan(stages, settings, Stored { manifests }, Plan { version, changes })
+}
+
+fn gets(snapshots: List<Text>, positions: List<Position> = []) -> Assignment {
+  Assignment { snapshots, positions }
+}
+
+// Has each stage save the positions that it was given, and returns the manifest.
+fn Start.finish_checkpoint(edit self, stages: [Stage], checkpoint: Checkpoint) -> Manifest {
+  for stage in stages {
+    for from in stage.inputs {
+      _ = @aligner.report(:marker_arrived(Input { stage: stage.name, from }, checkpoint))
+    }
+
+    saved = @aligner.report(:saved(stage.name, checkpoint, @assignments[stage.name].positions))
+    if saved is [:store_manifest(manifest)] { return manifest }
+  }
+
+  panic("no manifest")
+}
+
+test "stages can swap names, but only once" {
+  swaps: List<Change> = [:rename("north", "south"), :rename("south", "north")]
+  swapped = deploy(old_stages, swaps).assignments
+  expect swapped["north"] == gets(["south"], [d3]) and swapped["south"] == gets(["north"], [d1, d2])
+
+  kept = deploy(old_stages, swaps, [twelve(version: 1)]).assignments
+  expect kept["north"] == gets(["north"], [d1, d2]) and kept["south"] == gets(["south"], [d3])
+  expect deploy(old_stages, swaps, [twelve(), twelve(version: 1)]) fails :conflicting_manifests(12)
+}
+
+test "a plan applies only to the version before its own, and versions don't wrap" {
+  last = u64.max_value()
+  bad: List<Change> = [:remove("west")]
+  wrong: List<(Version, Version)> = [(0, 2), (1, 0), (2, 1), (last, 0), (0, last)]
+  for (stored, planned) in wrong {
+    expect deploy(old_stages, bad, [twelve(version: stored)], planned) fails :wrong_version(stored)
+  }
+
+  expect deploy(old_stages, bad, [twelve(version: last - 1)], last) fails :bad_change(0)
+  same = each(0, 1, last)
+  expect deploy(old_stages, bad, [twelve(version: same)], same).actions == [:commit(12)]
+}
+
+test "a plan that's ignored excuses no stage" {
+  applied: List<Manifest> = [twelve(version: 1)]
+  grown = pipeline(["north", "south", "east"])
+  expect deploy(grown, [:add("east")], applied) fails :stage_added("east")
+  expect deploy(without_north, [:rename("north", "south")], applied) fails :stage_removed("north")
+}
+
+test "a bad pipeline and conflicting manifests come before a wrong version" {
+  manifests = [twelve(version: 7), twelve(version: 8)]
+  expect deploy([], [], manifests) fails :no_stages
+  expect deploy(old_stages, [], manifests) fails :conflicting_manifests(12)
+}
+
+test "a stage can merge snapshots, unless two have the same partition" {
+  merge: List<Change> = [:rename("north", "south")]
+  expect deploy(without_north, merge).assignments["south"] == gets(["north", "south"], [d1, d2, d3])
+
+  overlapping = twelve(south: [Position { partition: "d2", offset: 7 }])
+  expect deploy(without_north, merge, [overlapping]) fails :partition_clash("south", "d2")
+  expect deploy(without_north, merge, [twelve([d2, d1], [d2, d1])]) fails :partition_clash(
+    "south",
+    "d1",
+  )
+}
+
+test "a stage that's gone has to be removed, and its positions mustn't be lost" {
+  expect deploy(without_north, []) fails :stage_removed("north")
+  manifest = each(twelve(), twelve([d2, d1]))
+  expect deploy(without_north, [:remove("north")], [manifest]) fails :position_lost("north", "d1")
+}
+
+test "a stage can be added only if it gets no snapshot" {
+  expect deploy(old_stages, [:add("count")]) fails :bad_change(0)
+  expect deploy(old_stages, [:add("count"), :remove("count")]).assignments["count"] == gets([])
+  expect deploy(old_stages, [:remove("count")]) fails :stage_added("count")
+  expect deploy(old_stages, [:add("count"), :remove("count"), :add("count")]) fails :bad_change(2)
+
+  renamed = pipeline(["north", "south"], "tally")
+  expect deploy(renamed, [
+    :add("tally"),
+    :rename(each("count", "west"), "tally"),
+  ]) fails :bad_change(0)
+}
+
+test "with empty storage, the changes are ignored and the first manifest has the plan's version" {
+  changes: List<Change> = each([:add("count")], [:add("count"), :remove("count")])
+  var first = deploy(old_stages, changes, [])
+  expect first.resume_from is none and first.actions == []
+  expect first.assignments == Map.of(old_stages, stage => (stage.name, gets([])))
+
+  _ = first.aligner.report(:begin(0s))
+  expect first.finish_checkpoint(old_stages, 1).version == 1
+}

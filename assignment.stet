@@ -28,9 +28,10 @@ pub fn assign(manifest: Manifest, topology: Topology, changes: [Change]) -> Map<
 
   var assignments = empty_assignments(topology)
   for from in manifest.positions.keys().sorted() {
-    if decisions.snapshot_target(from) is some(to) {
-      assignments[to].snapshots.push(from)
-      assignments[to].positions.extend(manifest.positions[from])
+    if decisions.snapshot_target(from) is some(to) { assignments[to].snapshots.push(from) }
+    for position in manifest.positions[from] {
+      to = decisions.position_target(from, position.partition) else continue
+      assignments[to].positions.push(position)
     }
   }
 
@@ -59,9 +60,11 @@ fn check_positions(manifest: Manifest, decisions: Decisions) fails CannotResume 
   var lost = List<(Str, Str)>(), arrivals = Map<(Str, Str), Str>()
   for from, positions in manifest.positions {
     for position in positions {
-      match decisions.snapshot_target(from) {
+      match decisions.position_target(from, position.partition) {
         some(to) => if to != from { arrivals[(to, position.partition)] = from }
-        none => lost.push((from, position.partition))
+        none => if not decisions.retires(from, position.partition) {
+          lost.push((from, position.partition))
+        }
       }
     }
   }
@@ -71,7 +74,7 @@ fn check_positions(manifest: Manifest, decisions: Decisions) fails CannotResume 
   var clashes = List<(Str, Str)>()
   for from, positions in manifest.positions {
     for position in positions {
-      to = decisions.snapshot_target(from) else continue
+      to = decisions.position_target(from, position.partition) else continue
       if arrivals.get((to, position.partition)) is some(other) and other != from {
         clashes.push((to, position.partition))
       }

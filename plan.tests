@@ -16,7 +16,14 @@ fn pipeline(sources: List<Text>, counter: Str = "count") -> List<Stage> {
 }
 
 const old_stages = pipeline(["north", "south"])
+const new_stages = pipeline(["north", "south", "east"], "tally")
 const without_north = pipeline(["south"])
+
+const expansion: List<Change> = [
+  :add("east"),
+  :move("north", "d2", "east"),
+  :rename("count", "tally"),
+]
 
 // Returns the old pipeline's manifest.
 fn twelve(
@@ -56,6 +63,54 @@ fn Start.finish_checkpoint(edit self, stages: [Stage], checkpoint: Checkpoint) -
   panic("no manifest")
 }
 
+test "a deploy adds a stage, moves a position to it and renames another" {
+  var started = deploy(new_stages, expansion)
+  expect started.resume_from == twelve() and started.actions == [:commit(12)]
+  expect started.assignments == Map.of_pairs([
+    ("north", gets(["north"], [d1])),
+    ("south", gets(["south"], [d3])),
+    ("east", gets([], [d2])),
+    ("tally", gets(["count"])),
+  ])
+
+  _ = started.aligner.report(:begin(0s))
+  expect started.aligner.report(:saved("count", 13, [])) fails :unknown_stage("count")
+  thirteen = started.finish_checkpoint(new_stages, 13)
+  expect thirteen.checkpoint == 13 and thirteen.version == 1
+  expect thirteen.positions.keys().sorted() == ["east", "north", "south", "tally"]
+  expect started.aligner.report(:manifest_stored(13)) == [:commit(13), :delete(12)]
+}
+
+test "until a deploy's first manifest is stored, either pipeline can restart" {
+  stored = Stored { manifests: [twelve()], checkpoints: [12, 13] }
+  again = start_with_plan(new_stages, settings, stored, Plan { version: 1, changes: expansion })
+  expect again.assignments == deploy(new_stages, expansion).assignments
+  expect again.actions == [:commit(12), :delete(13)]
+  expect start(old_stages, settings, stored).resume_from == twelve()
+}
+
+test "once a deploy's first manifest is stored, its plan doesn't apply again" {
+  var started = deploy(new_stages, expansion)
+  _ = started.aligner.report(:begin(0s))
+  manifests = [twelve(), started.finish_checkpoint(new_stages, 13)]
+
+  var again = each(
+    deploy(new_stages, expansion, manifests),
+    start(new_stages, settings, Stored { manifests }),
+  )
+  expect again.actions == [:commit(13), :delete(12)]
+  expect again.assignments == Map.of_pairs([
+    ("north", gets(["north"], [d1])),
+    ("south", gets(["south"], [d3])),
+    ("east", gets(["east"], [d2])),
+    ("tally", gets(["tally"])),
+  ])
+
+  _ = again.aligner.report(:begin(0s))
+  expect again.finish_checkpoint(new_stages, 14).version == 1
+  expect deploy(new_stages, expansion, manifests, version: 3) fails :wrong_version(1)
+}
+
 test "stages can swap names, but only once" {
   swaps: List<Change> = [:rename("north", "south"), :rename("south", "north")]
   swapped = deploy(old_stages, swaps).assignments
@@ -81,8 +136,7 @@ test "a plan applies only to the version before its own, and versions don't wrap
 
 test "a plan that's ignored excuses no stage" {
   applied: List<Manifest> = [twelve(version: 1)]
-  grown = pipeline(["north", "south", "east"])
-  expect deploy(grown, [:add("east")], applied) fails :stage_added("east")
+  expect deploy(new_stages, expansion, applied) fails :stage_added("east")
   expect deploy(without_north, [:rename("north", "south")], applied) fails :stage_removed("north")
 }
 
@@ -98,6 +152,8 @@ test "a stage can merge snapshots, unless two have the same partition" {
 
   overlapping = twelve(south: [Position { partition: "d2", offset: 7 }])
   expect deploy(without_north, merge, [overlapping]) fails :partition_clash("south", "d2")
+  resolved = deploy(without_north, merge + [:retire("south", "d2")], [overlapping])
+  expect resolved.assignments["south"].positions == [d1, d2]
   expect deploy(without_north, merge, [twelve([d2, d1], [d2, d1])]) fails :partition_clash(
     "south",
     "d1",
@@ -108,6 +164,35 @@ test "a stage that's gone has to be removed, and its positions mustn't be lost" 
   expect deploy(without_north, []) fails :stage_removed("north")
   manifest = each(twelve(), twelve([d2, d1]))
   expect deploy(without_north, [:remove("north")], [manifest]) fails :position_lost("north", "d1")
+
+  changes: List<Change> = [:remove("north"), :move("north", "d1", "south"), :retire("north", "d2")]
+  expect deploy(without_north, changes[..2], [manifest]) fails :position_lost("north", "d2")
+  started = deploy(without_north, changes, [manifest])
+  expect started.actions == [:commit(12)]
+    and started.assignments["south"] == gets(["south"], [d1, d3])
+}
+
+test "a position has to be there, and is decided only once" {
+  expect deploy(old_stages, [:move("north", "d9", "south")]) fails :bad_change(0)
+  expect deploy(old_stages, [:move("north", "d1", "west")]) fails :bad_change(0)
+  expect deploy(old_stages, [:retire("north", "d3")]) fails :bad_change(0)
+  expect deploy(old_stages, [
+    :move("north", "d1", "south"),
+    :retire("north", "d1"),
+  ]) fails :bad_change(1)
+}
+
+test "moving a position to a new stage doesn't add it" {
+  expect deploy(new_stages, expansion[1..]) fails :stage_added("east")
+}
+
+test "the positions of a repeated partition stay together" {
+  again = Position { ..d1, offset: 5 }
+  manifests = [twelve([d1, d2, again])]
+  moved = deploy(old_stages, [:move("north", "d1", "south")], manifests).assignments
+  expect moved["north"].positions == [d2] and moved["south"].positions == [d1, again, d3]
+  expect deploy(old_stages, [:retire("north", "d1")], manifests).assignments["north"].positions
+    == [d2]
 }
 
 test "a stage can be added only if it gets no snapshot" {
@@ -124,7 +209,12 @@ test "a stage can be added only if it gets no snapshot" {
 }
 
 test "with empty storage, the changes are ignored and the first manifest has the plan's version" {
-  changes: List<Change> = each([:add("count")], [:add("count"), :remove("count")])
+  changes: List<Change> = each(
+    [:move("north", "d9", "south")],
+    [:move("north", "d1", "south"), :retire("north", "d1")],
+    [:add("count")],
+    [:add("count"), :remove("count")],
+  )
   var first = deploy(old_stages, changes, [])
   expect first.resume_from is none and first.actions == []
   expect first.assignments == Map.of(old_stages, stage => (stage.name, gets([])))

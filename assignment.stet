@@ -21,6 +21,8 @@ pub fn empty_assignments(topology: Topology) -> Map<Text, Assignment> {
 // Gives each snapshot and position to the stage that these changes mean it for.
 pub fn assign(manifest: Manifest, topology: Topology, changes: [Change]) -> Map<Text, Assignment>
     fails CannotResume {
+  if changes.is_empty() { return assign_by_name(manifest, topology) }
+
   decisions = Decisions(changes)
   if decisions.first_bad_change(manifest, topology) is some(at) { fail :bad_change(at) }
   check_stages(manifest, topology, decisions)
@@ -33,6 +35,22 @@ pub fn assign(manifest: Manifest, topology: Topology, changes: [Change]) -> Map<
       to = decisions.position_target(from, position.partition) else continue
       assignments[to].positions.push(position)
     }
+  }
+
+  assignments
+}
+
+// Most restarts have no changes to make, and needn't look up each position.
+fn assign_by_name(manifest: Manifest, topology: Topology) -> Map<Text, Assignment>
+    fails CannotResume {
+  var assignments = Map<Text, Assignment>()
+  for stage, _ in topology.senders {
+    positions = manifest.positions.get(stage) else fail :stage_added(stage)
+    assignments[stage] = Assignment { snapshots: [stage], positions }
+  }
+
+  for stage, _ in manifest.positions {
+    if not topology.has_stage(stage) { fail :stage_removed(stage) }
   }
 
   assignments

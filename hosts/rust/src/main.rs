@@ -1,25 +1,26 @@
 //! A small pipeline. Two depots scan parcels, and a counter numbers them in FOLDER/ledger.txt.
-//! However often it's killed and run again, each parcel ends up there exactly once.
+//! However often it's killed and run again, each parcel ends up there exactly once. That holds
+//! across a deploy of its second version too, which has a third depot.
 
 mod hub;
 mod stages;
 mod storage;
+mod version;
 
 use hub::{Hub, COORDINATOR};
-use stages::{run_counter, run_depot, Tally, PARCELS_PER_DEPOT};
+use stages::{first_offset, run_counter, run_depot, Tally, PARCELS_PER_DEPOT};
 use std::sync::mpsc::{channel, Receiver};
 use std::sync::{Mutex, MutexGuard};
 use std::time::{Duration, Instant};
 use std::{env, panic, process, thread};
-use stet_aligner::{start, stet::Error, Action, Event, Input, Refusal, Settings, Stage};
+use stet_aligner::{start_with_plan, stet::Error, Action, Event, Input, Refusal, Settings};
 use storage::Storage;
+use version::Version;
 
 type Result<T> = std::result::Result<T, Box<dyn std::error::Error>>;
 
-const USAGE: &str = "usage: parcels FOLDER \
+const USAGE: &str = "usage: parcels FOLDER [--second-version] \
     [crash-before-manifest | crash-before-commit | crash-after-commit | missing-marker]";
-const DEPOTS: [&str; 2] = ["north", "south"];
-const COUNTER: &str = "count";
 const INTERVAL: Duration = Duration::from_millis(25);
 const TIMEOUT: Duration = Duration::from_secs(3);
 
@@ -29,7 +30,7 @@ enum Fault {
     CrashBeforeManifest,
     CrashBeforeCommit,
     CrashAfterCommit,
-    /// The south depot sends nothing until checkpoint 2, which leaves north's input paused.
+    /// The south depot sends nothing until a marker is lost, which leaves north's input paused.
     MissingMarker,
 }
 
@@ -48,16 +49,22 @@ impl Fault {
 struct Pipeline {
     hub: Mutex<Hub>,
     storage: Mutex<Storage>,
+    counter: &'static str,
     fault: Option<Fault>,
+    /// The checkpoint whose marker `MissingMarker` loses.
+    unlucky_checkpoint: u64,
 }
 
 fn main() {
     // If any thread fails, the whole run has to stop. The next one resumes from storage.
     panic::set_hook(Box::new(|panic| exit_on_error(Err(panic.to_string().into()))));
 
-    exit_on_error(match &env::args().collect::<Vec<_>>()[1..] {
-        [folder] => run(folder, None),
-        [folder, fault] => Fault::parse(fault).and_then(|fault| run(folder, Some(fault))),
+    let (options, args): (Vec<_>, Vec<_>) =
+        env::args().skip(1).partition(|arg| arg == "--second-version");
+    let version = if options.is_empty() { Version::First } else { Version::Second };
+    exit_on_error(match &args[..] {
+        [folder] => run(folder, version, None),
+        [folder, fault] => Fault::parse(fault).and_then(|fault| run(folder, version, Some(fault))),
         _ => Err(USAGE.into()),
     });
 }
@@ -69,37 +76,45 @@ fn exit_on_error(result: Result<()>) {
     }
 }
 
-fn run(folder: &str, fault: Option<Fault>) -> Result<()> {
-    let mut stages = DEPOTS.map(|name| Stage { name: name.into(), inputs: vec![] }).to_vec();
-    stages.push(Stage { name: COUNTER.into(), inputs: DEPOTS.map(String::from).to_vec() });
-
+fn run(folder: &str, version: Version, fault: Option<Fault>) -> Result<()> {
+    let (depots, counter) = (version.depots(), version.counter());
     let storage = Storage::open(folder.into())?;
-    let stored = storage.list(&stages)?;
-    let started = start(&stages, &Settings { timeout: TIMEOUT.into(), keep: 1 }, &stored)?;
-    let (mut tally, mut offsets) = (Tally::default(), [0; DEPOTS.len()]);
+    // Either version may have to clear away what the other left.
+    let stored = storage.list(&Version::ALL.map(Version::stages).concat())?;
+    let settings = Settings { timeout: TIMEOUT.into(), keep: 1 };
+    let started = start_with_plan(&version.stages(), &settings, &stored, version.plan().as_ref())?;
+
+    let offsets = depots.iter().map(|&name| first_offset(&started.assignments[name]));
+    let offsets = offsets.collect::<Result<Vec<_>>>()?;
+    let (mut tally, mut snapshot) = (Tally::default(), counter);
     if let Some(manifest) = started.resume_from {
-        tally = Tally::decode(&storage.read(manifest.checkpoint, COUNTER)?)?;
-        offsets = DEPOTS.map(|name| manifest.positions[name][0].offset);
+        snapshot = &started.assignments[counter].snapshots[0];
+        tally = Tally::decode(&storage.read(manifest.checkpoint, snapshot)?)?;
         println!("resuming from checkpoint {}, at offsets {offsets:?}", manifest.checkpoint);
     }
     storage.check_ledger(tally.ledger_offset, &tally.held, tally.count)?;
 
-    let pipeline =
-        &Pipeline { hub: Hub::new(started.aligner).into(), storage: storage.into(), fault };
+    let unlucky_checkpoint = match version {
+        Version::First => 1,
+        // A deploy's numbers go on from those in storage.
+        Version::Second => stored.checkpoints.iter().max().map_or(1, |last| last.saturating_add(1)),
+    };
+    let (hub, storage) = (Hub::new(started.aligner).into(), storage.into());
+    let pipeline = &Pipeline { hub, storage, counter, fault, unlucky_checkpoint };
     for action in started.actions {
-        pipeline.carry_out(action)?;
+        pipeline.carry_out(action, snapshot)?;
     }
 
     let chores = pipeline.hub().mailbox(COORDINATOR);
     let mut inputs = Vec::new();
     thread::scope(|scope| {
-        for (name, offset) in DEPOTS.into_iter().zip(offsets) {
+        for (&name, offset) in depots.iter().zip(offsets) {
             let (output, stream) = channel();
-            inputs.push((Input { stage: COUNTER.into(), from: name.into() }, stream));
+            inputs.push((Input { stage: counter.into(), from: name.into() }, stream));
             let mailbox = pipeline.hub().mailbox(name);
             scope.spawn(move || exit_on_error(run_depot(pipeline, name, offset, mailbox, output)));
         }
-        let mailbox = pipeline.hub().mailbox(COUNTER);
+        let mailbox = pipeline.hub().mailbox(counter);
         scope.spawn(|| exit_on_error(run_counter(pipeline, tally, mailbox, &mut inputs)));
 
         exit_on_error(pipeline.coordinate(&chores));
@@ -135,13 +150,14 @@ impl Pipeline {
                     let mut positions = manifest.positions.values().flatten();
                     is_done = positions.all(|position| position.offset == PARCELS_PER_DEPOT);
                 }
-                self.carry_out(action)?;
+                self.carry_out(action, self.counter)?;
             }
         }
         Ok(())
     }
 
-    fn carry_out(&self, action: Action) -> Result<()> {
+    /// A commit reads `snapshot`, which is the name that the counter had at that checkpoint.
+    fn carry_out(&self, action: Action, snapshot: &str) -> Result<()> {
         match action {
             Action::StoreManifest(manifest) => {
                 self.crash_if(Fault::CrashBeforeManifest);
@@ -150,10 +166,10 @@ impl Pipeline {
                 self.hub().report(Event::ManifestStored(manifest.checkpoint))?;
             }
             Action::Commit(checkpoint) => {
-                let tally = Tally::decode(&self.storage().read(checkpoint, COUNTER)?)?;
+                let tally = Tally::decode(&self.storage().read(checkpoint, snapshot)?)?;
                 self.storage().publish(tally.ledger_offset, &tally.held)?;
                 self.crash_if(Fault::CrashAfterCommit);
-                self.hub().deliver(COUNTER, action); // It can stop holding those lines.
+                self.hub().deliver(self.counter, action); // It can stop holding those lines.
                 println!("checkpoint {checkpoint}: {} parcels committed", tally.count);
             }
             Action::Delete(checkpoint) => self.storage().delete(checkpoint)?,

@@ -3,7 +3,7 @@
 use crate::{Fault, Pipeline, Result};
 use std::sync::mpsc::{Receiver, RecvTimeoutError, Sender};
 use std::time::Duration;
-use stet_aligner::{Action, Event, Input, Position};
+use stet_aligner::{Action, Assignment, Event, Input, Position};
 
 pub const PARCELS_PER_DEPOT: u64 = 200;
 const POLL: Duration = Duration::from_millis(1);
@@ -12,6 +12,15 @@ pub enum Message {
     Parcel(String),
     Marker(u64),
     End,
+}
+
+/// Only a new depot starts from 0. Any other would scan its parcels twice.
+pub fn first_offset(assignment: &Assignment) -> Result<u64> {
+    match assignment.positions.first() {
+        Some(position) => Ok(position.offset),
+        None if assignment.snapshots.is_empty() => Ok(0),
+        None => Err("the latest checkpoint lacks a depot's position".into()),
+    }
 }
 
 /// Scans a parcel each millisecond. A real depot would read a log that it can replay.
@@ -26,7 +35,8 @@ pub fn run_depot(
     let mut has_ended = false;
     loop {
         match mailbox.recv_timeout(POLL) {
-            Ok(Action::Save { checkpoint: 1, .. }) if is_stalled => {}
+            Ok(Action::Save { checkpoint, .. })
+                if is_stalled && checkpoint == pipeline.unlucky_checkpoint => {}
             Ok(Action::Save { checkpoint, .. }) => {
                 is_stalled = false;
                 if !has_ended {

@@ -1,5 +1,6 @@
 //! Runs the built pipeline, whose threads share one aligner, on real files.
 
+use std::collections::BTreeMap;
 use std::io::{BufRead, BufReader};
 use std::path::{Path, PathBuf};
 use std::process::{Child, Command, Stdio};
@@ -9,6 +10,8 @@ use std::{fs, thread};
 // At one checkpoint, the counter had released two lines and was holding two more.
 const RELEASED: &str = "1 north-0\n2 south-0\n";
 const HELD: &str = "3 north-1\n4 south-1\n";
+
+const SECOND: &str = "--second-version";
 
 fn new_folder(name: &str) -> PathBuf {
     let folder = Path::new(env!("CARGO_TARGET_TMPDIR")).join(name);
@@ -75,8 +78,12 @@ fn finish(folder: &Path, args: &[&str]) -> String {
     let ledger = fs::read_to_string(folder.join("ledger.txt")).unwrap();
     let (counts, ids): (Vec<_>, Vec<_>) =
         ledger.lines().map(|line| line.split_once(' ').unwrap()).unzip();
-    assert_eq!(counts, (1..=400).map(|count| count.to_string()).collect::<Vec<_>>());
-    for depot in ["north", "south"] {
+    let (total, depots) = match args.contains(&SECOND) {
+        false => (400, &["north", "south"][..]),
+        true => (600, &["north", "south", "east"][..]),
+    };
+    assert_eq!(counts, (1..=total).map(|count| count.to_string()).collect::<Vec<_>>());
+    for depot in depots {
         let found: Vec<_> = ids.iter().copied().filter(|id| id.starts_with(depot)).collect();
         assert_eq!(found, (0..200).map(|n| format!("{depot}-{n}")).collect::<Vec<_>>());
     }
@@ -260,4 +267,81 @@ fn a_restart_is_refused_until_an_altered_manifest_is_put_back() {
 
     plant(&manifest, &written);
     assert!(finish(&folder, &[]).starts_with("resuming from checkpoint"));
+}
+
+/// Runs the second version until a fault crashes it.
+fn crash_second(folder: &Path, fault: &str) {
+    assert_eq!(ending(spawn(parcels(folder).args([SECOND, fault]))), (Some(9), String::new()));
+}
+
+/// Returns every file in a folder, with what it holds.
+fn contents(path: &Path) -> BTreeMap<PathBuf, Vec<u8>> {
+    if path.is_file() {
+        return [(path.into(), fs::read(path).unwrap())].into();
+    }
+    fs::read_dir(path).unwrap().flat_map(|entry| contents(&entry.unwrap().path())).collect()
+}
+
+#[test]
+fn a_deploy_survives_crashes_and_then_the_first_version_is_refused() {
+    let folder = new_folder("deploy");
+    finish(&folder, &[]);
+    crash_second(&folder, "crash-before-manifest");
+    crash_second(&folder, "crash-before-commit");
+    finish(&folder, &[SECOND]);
+
+    let before = contents(&folder);
+    assert_eq!(refusal(&folder), "count is in the pipeline, but not in its latest checkpoint\n");
+    assert_eq!(contents(&folder), before);
+}
+
+#[test]
+fn a_deploy_commits_the_lines_that_the_first_version_was_holding() {
+    let folder = crashed_folder("deploy-held");
+    crash_second(&folder, "crash-after-commit");
+    assert_eq!(fs::read_to_string(folder.join("ledger.txt")).unwrap(), format!("{RELEASED}{HELD}"));
+    assert!(finish(&folder, &[SECOND]).contains("checkpoint 5, at offsets [2, 2, 0]"));
+}
+
+#[test]
+fn a_deploy_takes_over_from_a_first_version_that_stopped_partway() {
+    let folder = new_folder("deploy-partway");
+    kill_after(&folder, 2, Duration::ZERO);
+    assert_eq!(ending(spawn(parcels(&folder).arg("crash-before-commit"))).0, Some(9));
+    crash_second(&folder, "crash-before-manifest");
+    crash_second(&folder, "crash-before-commit");
+    finish(&folder, &[SECOND]);
+}
+
+#[test]
+fn the_first_version_can_come_back_until_the_second_stores_a_manifest() {
+    let folder = crashed_folder("rollback");
+    crash_second(&folder, "crash-before-manifest");
+    assert!(folder.join("6/tally").exists());
+    assert!(finish(&folder, &[]).starts_with("resuming from checkpoint 5,"));
+}
+
+#[test]
+fn the_second_version_can_start_in_an_empty_folder() {
+    for fault in ["crash-before-manifest", "crash-before-commit", "crash-after-commit"] {
+        let folder = new_folder(&format!("second-{fault}"));
+        crash_second(&folder, fault);
+        finish(&folder, &[SECOND]);
+    }
+}
+
+#[test]
+fn a_missing_marker_only_costs_a_deploy_its_first_checkpoint() {
+    let printed = finish(&crashed_folder("deploy-missing-marker"), &[SECOND, "missing-marker"]);
+    let expected = r#"checkpoint 6: abandoned, TimedOut { unsaved_stages: ["south", "tally"] }"#;
+    assert_eq!(printed.lines().nth(2), Some(expected));
+}
+
+#[test]
+fn a_depot_whose_position_is_missing_does_not_start_again_from_the_beginning() {
+    let folder = crashed_folder("no-position");
+    let manifest = r#"{"checkpoint": 5, "positions": {"count": [], "north": [],
+        "south": [{"partition": "scans", "offset": 2}]}}"#;
+    plant(&folder.join("5/manifest"), manifest);
+    assert_eq!(refusal(&folder), "the latest checkpoint lacks a depot's position\n");
 }

@@ -2,9 +2,11 @@
 // restart has one consistent place to resume. The pipeline reports each `Event`, and carries out
 // the `Action`s that come back. It keeps the records, the threads, the storage and the clock.
 
-import ./assignment { Assignment, assign, empty_assignments }
+import ./assignment {
+  Assignment, are_as_stored, assign, empty_assignments, follow_changes, lose_and_repeat_nothing,
+}
 import ./manifest { Manifest, Position, Version, first_repeat, has_distinct_partitions }
-import ./plan { Plan, changes_due }
+import ./plan { Plan, applying, changes_due }
 import ./protocol { Action, Checkpoint, Event, Refusal }
 import ./recovery { CannotResume, Stored }
 import ./retention { KeepCount, Retention }
@@ -77,6 +79,8 @@ pub type Aligner {
       }
     }
   }
+  // Each checkpoint is taken under the run's version.
+  claim if @round is some(round) { round.version == @version }
   // The round has a higher number than any complete checkpoint.
   claim every checkpoint in @retention.kept() { checkpoint <= @last_begun }
   claim if @round is some(round) {
@@ -99,11 +103,16 @@ pub data Start {
 // have stopped before its storage is listed, and its streams have to be emptied.
 export fn start(stages: [Stage], settings: Settings, stored: Stored) -> Start
     fails BadPipeline | CannotResume {
+  claim if succeeds {
+    identical(result, start_with_plan(stages, settings, stored, none))
+  }
+
   // **No plan.** It resumes exactly when the latest manifest has just these stages, and no other
   // contradicts it.
   claim if succeeds { stored.resumes_from(result.resume_from) }
   claim if succeeds and result.resume_from is some(manifest) {
     stored.is_usable(manifest, result.aligner.topology)
+      and are_as_stored(result.assignments, manifest)
   }
 
   claim if fails BadPipeline(fault) { fault.is_true_of(stages) }
@@ -130,10 +139,10 @@ export fn start_with_plan(stages: [Stage], settings: Settings, stored: Stored, p
 
   // It fails only for a fault that the stages have, or a latest manifest that can't be used.
   claim if fails BadPipeline(fault) { fault.is_true_of(stages) }
-  claim if fails CannotResume(_) and plan is none {
+  claim if fails CannotResume(reason) {
     any manifest in stored.manifests {
       stored.resumes_from(manifest) and every topology: Topology {
-        if topology.matches(stages) { not stored.is_usable(manifest, topology) }
+        if topology.matches(stages) { stored.has_fault(reason, manifest, topology, plan) }
       }
     }
   }
@@ -147,8 +156,44 @@ export fn start_with_plan(stages: [Stage], settings: Settings, stored: Stored, p
 
   // **Restart.** It resumes from the stored manifest with the highest number, if there is one.
   claim if succeeds { stored.resumes_from(result.resume_from) }
-  claim if succeeds and result.resume_from is some(manifest) { not stored.contradicts(manifest) }
+  claim if succeeds and result.resume_from is some(manifest) {
+    every reason: CannotResume {
+      not stored.has_fault(reason, manifest, result.aligner.topology, plan)
+    }
+  }
 
+  // **Assignments.** Each stage gets what the plan sends it, or nothing on a first run.
+  claim if succeeds {
+    every stage: Text {
+      result.assignments.has(stage) == result.aligner.topology.has_stage(stage)
+    }
+  }
+
+  claim if succeeds {
+    match result.resume_from {
+      some(manifest) =>
+        follow_changes(result.assignments, manifest, applying(plan, manifest.version))
+      none => every _, assignment in result.assignments { assignment == Assignment {} }
+    }
+  }
+
+  // Wherever they're sent, no snapshot or position is lost, altered or given to two stages.
+  claim if succeeds and result.resume_from is some(manifest) {
+    lose_and_repeat_nothing(result.assignments, manifest, applying(plan, manifest.version))
+  }
+
+  // **Versions.** A run's manifests get its plan's version, and the plan leaves those as they are.
+  claim if succeeds {
+    result.aligner.version == (plan?.version else result.resume_from?.version else 0)
+  }
+
+  claim if succeeds
+      and result.resume_from is some(manifest)
+      and manifest.version == result.aligner.version {
+    are_as_stored(result.assignments, manifest)
+  }
+
+  // It goes on from that checkpoint, with no other under way.
   claim if succeeds {
     result.aligner.latest_complete() == result.resume_from?.checkpoint
   }
@@ -196,10 +241,17 @@ export fn start_with_plan(stages: [Stage], settings: Settings, stored: Stored, p
 
   retention = Retention(settings.keep, stored.complete())
   found = stored.all()
+  prove stored.are_latest(retention.kept(), settings.keep)
+  prove every checkpoint in retention.kept() { found.has(checkpoint) }
 
   var actions = List<Action>()
   if resume_from is some(manifest) { actions.push(:commit(manifest.checkpoint)) }
-  for checkpoint in found {
+  for at, checkpoint in found {
+    invariant if resume_from is some(manifest) { actions.has(:commit(manifest.checkpoint)) }
+    invariant every earlier in found[..at] {
+      retention.keeps(earlier) or actions.has(:delete(earlier))
+    }
+
     if not retention.keeps(checkpoint) { actions.push(:delete(checkpoint)) }
   }
 
@@ -301,7 +353,8 @@ export fn Aligner.report(edit self, event: Event) -> List<Action> fails Refusal 
     }
   }
 
-  // A manifest comes once. It has every stage, with the positions that it reported.
+  // A manifest comes once. It has the run's version, and every stage with the positions it
+  // reported.
   claim if succeeds {
     every action in result {
       if action is :store_manifest(manifest) {
@@ -457,7 +510,9 @@ export fn Aligner.report(edit self, event: Event) -> List<Action> fails Refusal 
     @topology.has_input(input) == (old @topology).has_input(input)
   }
 
-  claim @retention.limit == old @retention.limit and @timeout == old @timeout
+  claim @retention.limit == old @retention.limit
+    and @timeout == old @timeout
+    and @version == old @version
   claim @history == old @history + [event]
   claim if succeeds { @told == old @told + result }
 
@@ -570,7 +625,8 @@ spec fn Aligner.was_saved_everywhere(self, checkpoint: Checkpoint) -> Bool {
 }
 
 spec fn Aligner.is_faithful(self, manifest: Manifest) -> Bool {
-  every stage: Text { manifest.positions.has(stage) == @topology.has_stage(stage) }
+  manifest.version == @version
+    and every stage: Text { manifest.positions.has(stage) == @topology.has_stage(stage) }
     and every stage, positions in manifest.positions {
       @history.has(:saved(stage, manifest.checkpoint, positions))
     }

@@ -1,7 +1,10 @@
 // Shares out a checkpoint's snapshots and positions among the stages that resume from it.
 
 import ./manifest { Manifest, Position }
-import ./plan { Change, Decisions }
+import ./plan {
+  Change, Decisions, decides_position, decides_snapshot, is_bad_change, sends_position,
+  sends_snapshot,
+}
 import ./recovery { CannotResume }
 import ./topology { Topology }
 
@@ -15,89 +18,501 @@ pub data Assignment {
 
 // Gives every stage nothing.
 pub fn empty_assignments(topology: Topology) -> Map<Text, Assignment> {
+  claim every stage: Text { result.has(stage) == topology.has_stage(stage) }
+  claim every _, assignment in result { assignment == Assignment {} }
+
   Map.of(topology.senders.keys(), stage => (stage, Assignment {}))
 }
 
 // Gives each snapshot and position to the stage that these changes mean it for.
 pub fn assign(manifest: Manifest, topology: Topology, changes: [Change]) -> Map<Text, Assignment>
     fails CannotResume {
+  claim if fails reason { is_fault(reason, manifest, topology, changes) }
+  claim if succeeds {
+    every reason: CannotResume { not is_fault(reason, manifest, topology, changes) }
+  }
+
+  claim if succeeds {
+    every stage: Text { result.has(stage) == topology.has_stage(stage) }
+  }
+
+  claim if succeeds { follow_changes(result, manifest, changes) }
+  claim if succeeds { lose_and_repeat_nothing(result, manifest, changes) }
+  claim if succeeds and changes.is_empty() { are_as_stored(result, manifest) }
+
   if changes.is_empty() { return assign_by_name(manifest, topology) }
 
   decisions = Decisions(changes)
   if decisions.first_bad_change(manifest, topology) is some(at) { fail :bad_change(at) }
-  check_stages(manifest, topology, decisions)
-  check_positions(manifest, decisions)
-
-  var assignments = empty_assignments(topology)
-  for from in manifest.positions.keys().sorted() {
-    if decisions.snapshot_target(from) is some(to) { assignments[to].snapshots.push(from) }
-    for position in manifest.positions[from] {
-      to = decisions.position_target(from, position.partition) else continue
-      assignments[to].positions.push(position)
-    }
+  if first_added(manifest, topology, decisions) is some(stage) { fail :stage_added(stage) }
+  if first_removed(manifest, topology, decisions) is some(stage) { fail :stage_removed(stage) }
+  if lost_positions(manifest, decisions).min() is some((stage, partition)) {
+    fail :position_lost(stage, partition)
   }
 
-  assignments
+  if clashes(manifest, decisions).min() is some((stage, partition)) {
+    fail :partition_clash(stage, partition)
+  }
+
+  share_out(manifest, topology, decisions)
+}
+
+// Whether the manifest, the stages and the changes really have this fault.
+pub spec fn is_fault(
+  reason: CannotResume,
+  manifest: Manifest,
+  topology: Topology,
+  changes: [Change],
+) -> Bool {
+  match reason {
+    :bad_change(at) => is_bad_change(changes, at, manifest, topology)
+    :stage_added(stage) => topology.has_stage(stage)
+      and not changes.has(:add(stage))
+      and every from, _ in manifest.positions { not sends_snapshot(changes, from, stage) }
+    :stage_removed(stage) => manifest.positions.has(stage)
+      and not topology.has_stage(stage)
+      and not decides_snapshot(changes, stage)
+    :position_lost(stage, partition) => is_lost(manifest, changes, stage, partition)
+    :partition_clash(stage, partition) => is_clash(manifest, changes, stage, partition)
+    :conflicting_manifests(_) | :wrong_version(_) => false
+  }
+}
+
+spec fn is_lost(manifest: Manifest, changes: [Change], stage: Str, partition: Str) -> Bool {
+  manifest.has_position(stage, partition)
+    and changes.has(:remove(stage))
+    and not decides_position(changes, stage, partition)
+}
+
+spec fn is_clash(manifest: Manifest, changes: [Change], stage: Str, partition: Str) -> Bool {
+  any one, _ in manifest.positions {
+    any other, _ in manifest.positions {
+      one != other
+        and hands_over(manifest, changes, one, partition, stage)
+        and hands_over(manifest, changes, other, partition, stage)
+    }
+  }
+}
+
+spec fn hands_over(
+  manifest: Manifest,
+  changes: [Change],
+  from: Str,
+  partition: Str,
+  to: Str,
+) -> Bool {
+  manifest.has_position(from, partition) and sends_position(changes, from, partition, to)
+}
+
+// Whether these are the manifest's stages, each with its own snapshot and positions.
+pub spec fn are_as_stored(assignments: Map<Text, Assignment>, manifest: Manifest) -> Bool {
+  every stage: Text { assignments.has(stage) == manifest.positions.has(stage) }
+    and every stage, assignment in assignments {
+      assignment.snapshots == [stage] and assignment.positions == stored_under(manifest, stage)
+    }
+}
+
+// Whether each stage has just what the changes send it, in the right order.
+pub spec fn follow_changes(
+  assignments: Map<Text, Assignment>,
+  manifest: Manifest,
+  changes: [Change],
+) -> Bool {
+  opaque
+  every to, assignment in assignments {
+    is_share_of(assignment, to, manifest.positions.keys().sorted(), manifest, changes)
+  }
+}
+
+spec fn is_share_of(
+  assignment: Assignment,
+  to: Str,
+  names: [Text],
+  manifest: Manifest,
+  changes: [Change],
+) -> Bool {
+  assignment.snapshots == names.filter(from => sends_snapshot(changes, from, to))
+    and assignment.positions
+      == names.flat_map(from => sent(stored_under(manifest, from), changes, from, to))
+}
+
+spec fn stored_under(manifest: Manifest, stage: Str) -> List<Position> {
+  manifest.positions.get(stage) else []
+}
+
+spec fn sent(positions: [Position], changes: [Change], from: Str, to: Str) -> List<Position> {
+  positions.filter(position => sends_position(changes, from, position.partition, to))
+}
+
+// Whether the stages, between them, have each snapshot that isn't removed and each position that
+// isn't retired, just as often as the manifest does, and nothing else.
+pub spec fn lose_and_repeat_nothing(
+  assignments: Map<Text, Assignment>,
+  manifest: Manifest,
+  changes: [Change],
+) -> Bool {
+  opaque
+  every from: Text {
+    snapshot_count(assignments, from)
+      == Int(manifest.positions.has(from) and not changes.has(:remove(from)))
+  }
+    and every position: Position {
+      position_count(assignments, position)
+        == manifest.positions.keys().sum(from => unretired_count(manifest, changes, from, position))
+    }
+}
+
+spec fn snapshot_count(assignments: Map<Text, Assignment>, from: Text) -> Int {
+  assignments.values().sum(assignment => assignment.snapshots.count_of(from))
+}
+
+spec fn position_count(assignments: Map<Text, Assignment>, position: Position) -> Int {
+  assignments.values().sum(assignment => assignment.positions.count_of(position))
+}
+
+spec fn unretired_count(
+  manifest: Manifest,
+  changes: [Change],
+  from: Str,
+  position: Position,
+) -> Int {
+  if changes.has(:retire(from, position.partition)) {
+    0
+  } else {
+    stored_under(manifest, from).count_of(position)
+  }
 }
 
 // Most restarts have no changes to make, and needn't look up each position.
 fn assign_by_name(manifest: Manifest, topology: Topology) -> Map<Text, Assignment>
     fails CannotResume {
-  var assignments = Map<Text, Assignment>()
-  for stage, _ in topology.senders {
-    positions = manifest.positions.get(stage) else fail :stage_added(stage)
-    assignments[stage] = Assignment { snapshots: [stage], positions }
+  claim if fails reason { is_fault(reason, manifest, topology, []) }
+  claim if succeeds {
+    every stage: Text {
+      result.has(stage) == topology.has_stage(stage)
+        and result.has(stage) == manifest.positions.has(stage)
+    }
   }
 
-  for stage, _ in manifest.positions {
+  claim if succeeds { follow_changes(result, manifest, []) }
+  claim if succeeds { lose_and_repeat_nothing(result, manifest, []) }
+  claim if succeeds { are_as_stored(result, manifest) }
+
+  for stage, _ in topology.senders {
+    invariant every name: Text {
+      if topology.has_stage(name) and not _rest.has(name) { manifest.positions.has(name) }
+    }
+
+    if not manifest.positions.has(stage) { fail :stage_added(stage) }
+  }
+
+  var assignments = Map<Text, Assignment>()
+  names = manifest.positions.keys()
+  for at, stage in names {
+    invariant every name: Text { assignments.has(name) == names[..at].has(name) }
+    invariant every name, assignment in assignments {
+      topology.has_stage(name)
+        and assignment.snapshots == [name]
+        and assignment.positions == stored_under(manifest, name)
+    }
+
+    invariant every from: Text {
+      snapshot_count(assignments, from) == Int(assignments.has(from))
+    }
+
+    invariant every position: Position {
+      position_count(assignments, position)
+        == names[..at].sum(from => unretired_count(manifest, [], from, position))
+    }
+
     if not topology.has_stage(stage) { fail :stage_removed(stage) }
+    assignments[stage] = Assignment { snapshots: [stage], positions: manifest.positions[stage] }
+  }
+
+  prove every to, assignment in assignments {
+    is_share_of(assignment, to, names.sorted(), manifest, [])
+  } by {
+    own_share(to, names.sorted(), manifest)
   }
 
   assignments
 }
 
-fn check_stages(manifest: Manifest, topology: Topology, decisions: Decisions) fails CannotResume {
+proof fn own_share(to: Text, names: [Text], manifest: Manifest) {
+  require every i in 0..names.size {
+    every j in 0..i { names[i] != names[j] }
+  }
+
+  claim names.filter(from => sends_snapshot([], from, to)) == if names.has(to) { [to] } else { [] }
+  claim names.flat_map(from => sent(stored_under(manifest, from), [], from, to))
+    == if names.has(to) { stored_under(manifest, to) } else { [] }
+
+  if names.size > 0 { own_share(to, names[..names.size - 1], manifest) }
+}
+
+fn first_added(manifest: Manifest, topology: Topology, decisions: Decisions) -> Text? {
+  proved require decisions.are_distinct()
+  claim if result is some(stage) {
+    is_fault(:stage_added(stage), manifest, topology, decisions.changes)
+  }
+
+  claim if result is none {
+    every stage: Text {
+      not is_fault(:stage_added(stage), manifest, topology, decisions.changes)
+    }
+  }
+
   var targets = Set<Str>()
   for from, _ in manifest.positions {
+    invariant every to: Text {
+      targets.has(to) == any name, _ in manifest.positions {
+        not _rest.has(name) and sends_snapshot(decisions.changes, name, to)
+      }
+    }
+
     if decisions.snapshot_target(from) is some(to) { targets.add(to) }
   }
 
   for stage, _ in topology.senders {
-    if not targets.has(stage) and not decisions.adds(stage) { fail :stage_added(stage) }
+    invariant every name: Text {
+      if topology.has_stage(name) and not _rest.has(name) {
+        targets.has(name) or decisions.changes.has(:add(name))
+      }
+    }
+
+    if not targets.has(stage) and not decisions.adds(stage) { return stage }
   }
 
-  for from, _ in manifest.positions {
-    if decisions.snapshot_target(from) is some(to) and not topology.has_stage(to) {
-      fail :stage_removed(from)
-    }
-  }
+  none
 }
 
-fn check_positions(manifest: Manifest, decisions: Decisions) fails CannotResume {
-  // Only a position that changes stage can bring a clash, so the rest are just looked up.
-  var lost = List<(Str, Str)>(), arrivals = Map<(Str, Str), Str>()
+fn first_removed(manifest: Manifest, topology: Topology, decisions: Decisions) -> Text? {
+  claim if result is some(stage) {
+    is_fault(:stage_removed(stage), manifest, topology, decisions.changes)
+  }
+
+  claim if result is none {
+    every stage: Text {
+      not is_fault(:stage_removed(stage), manifest, topology, decisions.changes)
+    }
+  }
+
+  for stage, _ in manifest.positions {
+    invariant every name: Text {
+      if not _rest.has(name) {
+        not is_fault(:stage_removed(name), manifest, topology, decisions.changes)
+      }
+    }
+
+    if not topology.has_stage(stage) and not decisions.gives_up(stage) { return stage }
+  }
+
+  none
+}
+
+fn lost_positions(manifest: Manifest, decisions: Decisions) -> List<(Str, Str)> {
+  proved require decisions.are_distinct()
+  claim every stage: Text {
+    every partition: Text {
+      result.has((stage, partition)) == is_lost(manifest, decisions.changes, stage, partition)
+    }
+  }
+
+  var lost = List<(Str, Str)>()
   for from, positions in manifest.positions {
-    for position in positions {
-      match decisions.position_target(from, position.partition) {
-        some(to) => if to != from { arrivals[(to, position.partition)] = from }
-        none => if not decisions.retires(from, position.partition) {
-          lost.push((from, position.partition))
+    invariant every stage: Text {
+      every partition: Text {
+        lost.has((stage, partition))
+          == (is_lost(manifest, decisions.changes, stage, partition) and not _rest.has(stage))
+      }
+    }
+
+    spec before = lost
+    for at, position in positions {
+      invariant every stage: Text {
+        every partition: Text {
+          lost.has((stage, partition))
+            == (before.has((stage, partition))
+              or (stage == from
+                and is_lost(manifest, decisions.changes, stage, partition)
+                and positions[..at].any(earlier => earlier.partition == partition)))
+        }
+      }
+
+      if decisions.position_target(from, position.partition) is none
+          and not decisions.retires(from, position.partition) {
+        lost.push((from, position.partition))
+      }
+    }
+  }
+
+  lost
+}
+
+// Returns each stage and partition for which positions would come from two stages.
+fn clashes(manifest: Manifest, decisions: Decisions) -> List<(Str, Str)> {
+  proved require decisions.are_distinct()
+  claim every stage: Text {
+    every partition: Text {
+      result.has((stage, partition)) == is_clash(manifest, decisions.changes, stage, partition)
+    }
+  }
+
+  var givers = Map<(Str, Str), Str>(), found = List<(Str, Str)>()
+  for from, positions in manifest.positions {
+    invariant every (to, partition), giver in givers {
+      hands_over(manifest, decisions.changes, giver, partition, to)
+    }
+
+    invariant every (to, partition) in found {
+      is_clash(manifest, decisions.changes, to, partition)
+    }
+
+    invariant every name, _ in manifest.positions {
+      every to: Text {
+        every partition: Text {
+          if not _rest.has(name) and hands_over(manifest, decisions.changes, name, partition, to) {
+            givers.get((to, partition)) is some(giver)
+              and (giver == name or found.has((to, partition)))
+          }
         }
       }
     }
-  }
 
-  if lost.min() is some((stage, partition)) { fail :position_lost(stage, partition) }
+    spec givers_before = givers
+    spec found_before = found
+    for at, position in positions {
+      invariant every (to, partition), giver in givers {
+        hands_over(manifest, decisions.changes, giver, partition, to)
+      }
 
-  var clashes = List<(Str, Str)>()
-  for from, positions in manifest.positions {
-    for position in positions {
+      invariant every (to, partition) in found {
+        is_clash(manifest, decisions.changes, to, partition)
+      }
+
+      invariant every key, giver in givers_before { givers.get(key) == giver }
+      invariant every key in found_before { found.has(key) }
+      invariant every earlier in positions[..at] {
+        every to: Text {
+          if sends_position(decisions.changes, from, earlier.partition, to) {
+            givers.get((to, earlier.partition)) is some(giver)
+              and (giver == from or found.has((to, earlier.partition)))
+          }
+        }
+      }
+
       to = decisions.position_target(from, position.partition) else continue
-      if arrivals.get((to, position.partition)) is some(other) and other != from {
-        clashes.push((to, position.partition))
+      if givers.get_or_insert((to, position.partition), from) != from {
+        found.push((to, position.partition))
       }
     }
   }
 
-  if clashes.min() is some((stage, partition)) { fail :partition_clash(stage, partition) }
+  found
+}
+
+fn share_out(
+  manifest: Manifest,
+  topology: Topology,
+  decisions: Decisions,
+) -> Map<Text, Assignment> {
+  proved require decisions.are_distinct()
+  proved require every reason: CannotResume {
+    not is_fault(reason, manifest, topology, decisions.changes)
+  }
+
+  claim every stage: Text { result.has(stage) == topology.has_stage(stage) }
+  claim follow_changes(result, manifest, decisions.changes)
+  claim lose_and_repeat_nothing(result, manifest, decisions.changes)
+
+  spec changes = decisions.changes
+  var assignments = empty_assignments(topology)
+  names = manifest.positions.keys().sorted()
+  for at, from in names {
+    invariant every stage: Text { assignments.has(stage) == topology.has_stage(stage) }
+    invariant every to, assignment in assignments {
+      is_share_of(assignment, to, names[..at], manifest, changes)
+    }
+
+    invariant every name: Text {
+      snapshot_count(assignments, name)
+        == Int(names[..at].has(name) and not changes.has(:remove(name)))
+    }
+
+    invariant every position: Position {
+      position_count(assignments, position)
+        == names[..at].sum(name => unretired_count(manifest, changes, name, position))
+    }
+
+    prove not is_fault(:stage_removed(from), manifest, topology, changes)
+    prove every position in manifest.positions[from] {
+      not is_fault(:position_lost(from, position.partition), manifest, topology, changes)
+    }
+
+    if decisions.snapshot_target(from) is some(to) { assignments[to].snapshots.push(from) }
+    share_positions(edit assignments, from, manifest.positions[from], decisions)
+  }
+
+  assignments
+}
+
+fn share_positions(
+  edit assignments: Map<Text, Assignment>,
+  from: Str,
+  positions: [Position],
+  decisions: Decisions,
+) {
+  proved require decisions.are_distinct()
+  proved require every position in positions {
+    decisions.changes.has(:retire(from, position.partition))
+      or not decisions.changes.has(:remove(from))
+      or decides_position(decisions.changes, from, position.partition)
+  }
+
+  claim every stage: Text { assignments.has(stage) == (old assignments).has(stage) }
+  claim every to, assignment in assignments {
+    assignment.snapshots == (old assignments)[to].snapshots
+      and assignment.positions
+        == (old assignments)[to].positions + sent(positions, decisions.changes, from, to)
+  }
+
+  claim every name: Text {
+    snapshot_count(assignments, name) == snapshot_count(old assignments, name)
+  }
+
+  claim every position: Position {
+    position_count(assignments, position)
+      == position_count(old assignments, position)
+        + if decisions.changes.has(:retire(from, position.partition)) {
+          0
+        } else {
+          positions.count_of(position)
+        }
+  }
+
+  for at, position in positions {
+    invariant every stage: Text { assignments.has(stage) == (old assignments).has(stage) }
+    invariant every to, assignment in assignments {
+      assignment.snapshots == (old assignments)[to].snapshots
+        and assignment.positions
+          == (old assignments)[to].positions + sent(positions[..at], decisions.changes, from, to)
+    }
+
+    invariant every name: Text {
+      snapshot_count(assignments, name) == snapshot_count(old assignments, name)
+    }
+
+    invariant every counted: Position {
+      position_count(assignments, counted)
+        == position_count(old assignments, counted)
+          + if decisions.changes.has(:retire(from, counted.partition)) {
+            0
+          } else {
+            positions[..at].count_of(counted)
+          }
+    }
+
+    to = decisions.position_target(from, position.partition) else continue
+    assignments[to].positions.push(position)
+  }
 }

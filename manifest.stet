@@ -54,6 +54,11 @@ pub data Manifest {
   positions: Map<Text, List<Position>>,
 }
 
+pub spec fn Manifest.has_position(self, stage: Str, partition: Str) -> Bool {
+  @positions.get(stage) is some(positions)
+    and positions.any(position => position.partition == partition)
+}
+
 // Version 0 is left out, so that a pipeline can go back to the release before until it has a plan.
 Manifest is Json {
   is_saved = true

@@ -1,6 +1,8 @@
 // Works out where a pipeline resumes, from what its storage holds.
 
+import ./assignment { is_fault }
 import ./manifest { Manifest, Version }
+import ./plan { Plan, applying, has_wrong_version }
 import ./protocol { Checkpoint }
 import ./retention { is_ascending }
 import ./topology { Topology }
@@ -50,8 +52,12 @@ pub fn Stored.resume_point(self) -> Manifest? fails CannotResume {
 
   // It fails exactly when another manifest contradicts that one.
   claim if succeeds and result is some(manifest) { not @contradicts(manifest) }
-  claim if fails {
-    any manifest in @manifests { @resumes_from(manifest) and @contradicts(manifest) }
+  claim if fails reason {
+    any manifest in @manifests {
+      @resumes_from(manifest)
+        and @contradicts(manifest)
+        and reason == :conflicting_manifests(manifest.checkpoint)
+    }
   }
 
   latest = try @manifests.max_by(manifest => manifest.checkpoint)
@@ -70,6 +76,22 @@ pub spec fn Stored.resumes_from(self, point: Manifest?) -> Bool {
 pub spec fn Stored.is_usable(self, manifest: Manifest, topology: Topology) -> Bool {
   every stage: Text { manifest.positions.has(stage) == topology.has_stage(stage) }
     and not @contradicts(manifest)
+}
+
+// Whether this is a true reason not to resume from the manifest.
+pub spec fn Stored.has_fault(
+  self,
+  reason: CannotResume,
+  manifest: Manifest,
+  topology: Topology,
+  plan: Plan?,
+) -> Bool {
+  match reason {
+    :conflicting_manifests(checkpoint) =>
+      checkpoint == manifest.checkpoint and @contradicts(manifest)
+    :wrong_version(version) => version == manifest.version and has_wrong_version(plan, version)
+    else => is_fault(reason, manifest, topology, applying(plan, manifest.version))
+  }
 }
 
 pub spec fn Stored.contradicts(self, manifest: Manifest) -> Bool {
@@ -96,6 +118,8 @@ pub spec fn Stored.has_manifest(self, checkpoint: Checkpoint) -> Bool {
 
 // Returns the checkpoints that have a manifest, oldest first.
 pub fn Stored.complete(self) -> List<Checkpoint> {
+  claim is_ascending(result)
+  claim every checkpoint: Checkpoint { result.has(checkpoint) == @has_manifest(checkpoint) }
   claim result.is_empty() == @manifests.is_empty()
   claim if result.last() is some(latest) {
     @manifests.any(manifest => manifest.checkpoint == latest)
@@ -106,7 +130,14 @@ pub fn Stored.complete(self) -> List<Checkpoint> {
 }
 
 // Returns every checkpoint in storage, oldest first.
-pub fn Stored.all(self) -> List<Checkpoint> { ascending(@checkpoints + @complete()) }
+pub fn Stored.all(self) -> List<Checkpoint> {
+  claim every checkpoint: Checkpoint { result.has(checkpoint) == @has(checkpoint) }
+  claim if result.last() is some(last) {
+    every checkpoint in result { checkpoint <= last }
+  }
+
+  ascending(@checkpoints + @complete())
+}
 
 fn ascending(checkpoints: [Checkpoint]) -> List<Checkpoint> {
   claim is_ascending(result)

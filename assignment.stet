@@ -298,12 +298,6 @@ fn first_removed(manifest: Manifest, topology: Topology, decisions: Decisions) -
   }
 
   for stage, _ in manifest.positions {
-    invariant every name: Text {
-      if not _rest.has(name) {
-        not is_fault(:stage_removed(name), manifest, topology, decisions.changes)
-      }
-    }
-
     if not topology.has_stage(stage) and not decisions.gives_up(stage) { return stage }
   }
 

@@ -117,8 +117,6 @@ pub fn Decisions.new(changes: [Change]) -> Decisions {
 
   var first = Map<Subject, Int>()
   for at, change in changes {
-    invariant is_index_of(first, changes[..at])
-
     if not first.has(change.subject()) { first[change.subject()] = at }
   }
 

@@ -1,6 +1,6 @@
 // Works out where a pipeline resumes, from what its storage holds.
 
-import ./assignment { is_fault }
+import ./faults { is_fault }
 import ./manifest { Manifest, Version }
 import ./plan { Plan, applying, has_wrong_version }
 import ./protocol { Checkpoint }

@@ -2,8 +2,9 @@
 // pipeline.tests do as they're told, but these events may be early, late, repeated or nonsense.
 
 import random
-import ../aligner { Aligner, Settings, start }
-import ../manifest { Manifest, Position }
+import ../aligner { Aligner, Settings, start_with_plan }
+import ../manifest { Manifest, Position, Version }
+import ../plan { Plan }
 import ../protocol { Action, Checkpoint, Event, Reason, Refusal }
 import ../recovery { Stored }
 import ../topology { Input, Stage }
@@ -31,6 +32,7 @@ type Attempt {
 
 type Model {
   settings: Settings,
+  version: Version,
   latest: Checkpoint = 0,
   is_under_way: Bool = false,
   attempt: Attempt = Attempt {},
@@ -138,7 +140,13 @@ fn Model.report(edit self, event: Event) -> List<Action> fails Refusal {
     :saved(stage, number, positions) if @is_current(number) => {
       @attempt.snapshots[stage] = positions
       if before.unsaved() == [stage] {
-        return [:store_manifest(Manifest { checkpoint: number, positions: @attempt.snapshots })]
+        return [
+          :store_manifest(Manifest {
+            checkpoint: number,
+            version: @version,
+            positions: @attempt.snapshots,
+          }),
+        ]
       }
     }
     :save_failed(stage, number) if @is_current(number) => return @abandon(:save_failed(stage))
@@ -189,7 +197,14 @@ fn random_name(edit rng: random.Rng) -> Text {
 test "every answer agrees with a plain model, whatever is reported" (seed: u64) {
   var rng = random.new(seed)
   settings = Settings { timeout: 30ms + 1ms * rng.below(100), keep: 1 + rng.below(3) }
-  var aligner = start(stages, settings, Stored {}).aligner, model = Model { settings }
+  plan: Plan? = if rng.below(2) == 0 {
+    none
+  } else {
+    Plan { version: u64(rng.below(3)), changes: [] }
+  }
+
+  var aligner = start_with_plan(stages, settings, Stored {}, plan).aligner
+  var model = Model { settings, version: plan?.version else 0 }
 
   for step in 0..800 {
     event = random_event(edit rng, 1ms * step, model.latest)

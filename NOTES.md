@@ -59,7 +59,7 @@ None.
 - A stage may be renamed to its own name, and a position moved to where it would have gone anyway.
 - A `Move` doesn't stand in for an `Add`, and a stage that's removed but still in the pipeline needs one.
 - Versions don't wrap, so a plan of version 0 never applies.
-- A version other than 0 is only believed under a checksum. A manifest that has one without is damaged.
+- A manifest that has a version other than 0, but no checksum, is refused as damaged.
 
 ## The sample pipeline
 - It won't start if a numbered entry in its folder is anything but a folder of its own files, since

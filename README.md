@@ -44,7 +44,7 @@ fn main() -> Result<(), Box<dyn std::error::Error>> {
     // After a crash, tell it what storage holds.
     let manifests = vec![Manifest::decode(file.as_bytes())?];
     let restart = start(&stages, &settings, &Stored { manifests, checkpoints: vec![1] })?;
-    assert_eq!(restart.resume_from.unwrap().positions["scan"][0].offset, 1200);
+    assert_eq!(restart.assignments["scan"].positions[0].offset, 1200);
     assert_eq!(restart.actions, [Action::Commit(1)]);
     Ok(())
 }
@@ -78,6 +78,75 @@ To avoid that reuse, durably record each new number before any stage gets its `S
 
 Take `now` from a clock that never goes back, such as `Instant`, or pauses can outlast the timeout.
 
+## Deploying a pipeline whose stages have changed
+`start` refuses stages that aren't those of the latest manifest. To change them, call
+`start_with_plan`. Here a deploy adds `east`, gives it one of `north`'s partitions, and renames
+`count`:
+
+```rust
+use std::time::Duration;
+use stet_aligner::{start_with_plan, Action, Change, Manifest, Plan, Settings, Stage, Stored};
+
+fn main() -> Result<(), Box<dyn std::error::Error>> {
+    let file = r#"{"checkpoint":12,"positions":{"count":[],
+        "north":[{"partition":"d1","offset":1200},{"partition":"d2","offset":900}]}}"#;
+    let manifests = vec![Manifest::decode(file.as_bytes())?];
+    let stored = Stored { manifests, checkpoints: vec![12] };
+
+    let stages = [
+        Stage { name: "north".into(), inputs: vec![] },
+        Stage { name: "east".into(), inputs: vec![] },
+        Stage { name: "tally".into(), inputs: vec!["north".into(), "east".into()] },
+    ];
+    let changes = vec![
+        Change::Add("east".into()),
+        Change::Move { from: "north".into(), partition: "d2".into(), to: "east".into() },
+        Change::Rename { from: "count".into(), to: "tally".into() },
+    ];
+    let settings = Settings { timeout: Duration::from_secs(30).into(), keep: 1 };
+    let started = start_with_plan(&stages, &settings, &stored, Some(&Plan { version: 1, changes }))?;
+
+    assert_eq!(started.assignments["tally"].snapshots, ["count"]);
+    assert!(started.assignments["east"].snapshots.is_empty());
+    assert_eq!(started.assignments["east"].positions[0].offset, 900);
+    assert_eq!(started.actions, [Action::Commit(12)]);
+    Ok(())
+}
+```
+
+| Change | What it means |
+|-|-|
+| `Add(stage)` | That stage starts with no snapshot. |
+| `Rename { from, to }` | `to` gets the snapshot of `from`. One stage may get several, and merge them. |
+| `Remove(stage)` | No stage gets that snapshot. Each of its positions has to be moved or retired. |
+| `Move { from, partition, to }` | `to` gets that position. |
+| `Retire { from, partition }` | No stage gets that position. |
+
+The changes take effect together, so stages can swap names. Any other snapshot goes to the stage of
+the same name, and any other position goes with its snapshot.
+
+- **Resume each stage from `assignments`,** with or without a plan. It lists the snapshots to load, in
+  order of name, and the positions, by their old stage's name and then as stored.
+- **The first `Commit` is under the old names.** It covers the held output of every snapshot in
+  `resume_from`, even a removed stage's, so the new pipeline has to be able to release that. Events
+  know only the new names.
+- **Leave the plan in the configuration.** The run's manifests record its version. Its changes apply
+  only if the latest manifest's version is one less, and are ignored, unchecked, if it's the same or
+  there's no manifest. With no plan, a run keeps the version that it resumed from, or 0. So the first
+  plan is version 1, and each has to complete a checkpoint before you deploy the next.
+- **You can go back until a new checkpoint completes,** since nothing is rewritten.
+
+After a bad pipeline and conflicting manifests, the refusals come in this order:
+
+| Refusal | Why |
+|-|-|
+| `WrongVersion` | The latest manifest has this version, which is neither the plan's nor one less. |
+| `BadChange` | The change at this index, from 0, is the first that names a stage or partition that isn't there, decides what an earlier one did, or adds a stage that gets a snapshot. |
+| `StageAdded` | This stage has neither a snapshot nor an `Add`. |
+| `StageRemoved` | This snapshot has nowhere to go, and no `Remove`. |
+| `PositionLost` | A removed stage's position is neither moved nor retired. |
+| `PartitionClash` | A stage would get one partition from two old stages. |
+
 ## The stored manifest
 `encode` writes one JSON text, on one line:
 
@@ -86,12 +155,14 @@ Take `now` from a clock that never goes back, such as `Instant`, or pauses can o
 `crc32` is the CRC-32 (as in zlib) of the exact bytes of the `manifest` value, in eight lowercase hex
 digits. So store the text as it is, and not anywhere that reformats JSON. Whitespace after it, such
 as a newline, is ignored. If it's altered or cut short, `decode` fails with `DamagedManifest`. That
-guards against accidents, and not forgery. To edit a manifest, decode it, change it and encode it.
+guards against accidents, and not forgery. A version other than 0 follows the checkpoint, as in
+`"checkpoint":13,"version":1`, so the checksum covers it.
 
-- Earlier releases wrote just the `manifest` value. Those still decode, so a pipeline can upgrade in
-  place, but they're unchecked, and a changed digit in one goes unnoticed.
-- Earlier releases can't read the new form.
-- A pipeline that stores manifests in a format of its own has to guard that against damage itself.
+- The earliest releases wrote just the `manifest` value. Those still decode, as version 0, so a
+  pipeline can upgrade in place, but they're unchecked, and a changed digit in one goes unnoticed.
+- Those releases can't read the checksum, and a release from before plans can only read version 0.
+- **A pipeline that stores manifests in a format of its own has to store the version,** or a restart
+  may apply a plan twice. It has to guard that format against damage itself.
 
 ## A pipeline to try
 In [hosts/rust](hosts/rust/src/main.rs), two depots and a counter run on threads, and write 400
@@ -101,11 +172,18 @@ parcels to a ledger. With the crate built and Rust 1.89 or later, crash it and t
     cargo run --manifest-path hosts/rust/Cargo.toml -- tmp/demo
     tail -3 tmp/demo/ledger.txt
 
+Its second version adds the depot `east`, and renames `count` to `tally`. Deploy it in the same folder,
+with any of the faults, and the ledger goes on to 600:
+
+    cargo run --manifest-path hosts/rust/Cargo.toml -- tmp/demo --second-version crash-before-manifest
+    cargo run --manifest-path hosts/rust/Cargo.toml -- tmp/demo --second-version
+
 `test/hosts.sh` builds the crate and runs the Rust tests.
 
 ## What's proved
-These hold for any stages and any events, in any order. The claims are on `Aligner`, `start` and
-`report`, in [aligner.stet](aligner.stet), and at the end of [manifest.stet](manifest.stet).
+These hold for any stages, any plan and any events, in any order. The claims are on `Aligner`, `start`,
+`start_with_plan` and `report`, in [aligner.stet](aligner.stet), and at the end of
+[manifest.stet](manifest.stet).
 - **Saving.** A stage is told to save only after that marker was reported on all its live inputs,
   and as soon as it has been, if the checkpoint is still under way. In a run, it's told to save each
   checkpoint at most once.
@@ -122,12 +200,19 @@ These hold for any stages and any events, in any order. The claims are on `Align
   comes, and nor is one that may yet complete. An older one is deleted when a commit pushes it out.
   A late `Saved` or `SaveFailed` for one that's gone has it deleted again.
 - **Starting.** A pipeline that starts has at least one stage, and each input comes from one of them.
-  Unless it reports a cycle, `start` fails only for a fault that the stages really have, or because
-  the latest manifest doesn't fit them or is contradicted by another.
+  Unless it reports a cycle, a start fails only for a fault that the stages, the latest manifest or
+  the plan really have, and the refusal names one. It never succeeds if that manifest is contradicted
+  by another, or any refusal in the table above applies.
 - **Restarting.** A restart that succeeds resumes from the highest-numbered manifest that it's
-  given, which has just the pipeline's stages and isn't contradicted by another. It commits that
-  checkpoint and no other, keeps the latest `keep` complete ones, deletes the rest, and uses no
-  number that's in storage again.
+  given. With no plan, that has just the pipeline's stages, and each gets its own snapshot and
+  positions. It commits that checkpoint and no other, keeps the latest `keep` complete ones, deletes
+  the rest, and uses no number that's in storage again.
+- **Plans.** Each snapshot and each position of that manifest goes to exactly one stage, unaltered,
+  unless the plan removes that snapshot or retires that position. Each stage gets just what the plan
+  sends it, in the order given above, or nothing if there's no manifest.
+- **Versions.** Every manifest of a run has its plan's version, or with no plan the resumed one's, or
+  0. A restart from a manifest of the plan's own version gives each stage its own snapshot and
+  positions, so a plan never applies to a checkpoint that was taken under it.
 - **Manifests.** Whatever `encode` writes, `decode` reads back the same. If any one byte of it is
   changed, `decode` refuses it.
 - **Refusing.** An event is refused exactly when `reason_to_refuse` lists a reason, and with that
@@ -144,14 +229,17 @@ other value, such as `Duration::MAX`, gets `Error::Call`.
 
 ## What's only tested
 - That every parcel is committed exactly once. That's tested on random simulated pipelines with
-  delays, failed saves and crashes, and by killing the Rust pipeline.
+  delays, failed saves and crashes, and by killing the Rust pipeline. Across a deploy, it's tested
+  only on the Rust pipeline.
 - The rest of each answer: the order of its actions, that there are no extra ones, and the reason in
   `Abandoned`. Answers to random events are compared with [a plain model](tests/model.tests).
-- That `start` reports a cycle exactly when there is one, refuses a repeated stage or input, and
-  names the right stage when a manifest doesn't fit.
+- That a start reports a cycle exactly when there is one, and refuses a repeated stage or input.
+- Which fault a start names when there are several. Answers to random plans are compared with
+  [another plain model](tests/plan_model.tests).
 - That a manifest which is cut short, malformed or changed in several bytes is refused. The checksum
   misses about one in four billion of such wider changes.
 - That the manifests of earlier releases read back the same.
 - Size. With a million streams, a checkpoint took about a second of the library's time. A chain of
   100,000 stages restarts from its manifest. Keeping a million checkpoints is about as quick as
-  keeping one. A `Saved` with 200,000 partitions takes about 5 to 20 ms.
+  keeping one. A `Saved` with 200,000 partitions takes about 5 to 20 ms. A plan with 200,000 changes
+  takes up to about a second.

@@ -1,7 +1,14 @@
 # Notes
 
 ## Open questions
-None.
+1. **Should an offset that was listed for an abandoned checkpoint be carried?** The ticket for
+   `carry_positions` lets a stage leave out an offset that hasn't changed since it last listed it, but
+   fills it in from the latest complete checkpoint. Say d2 is 900 in 12, `north` lists d2=950 for 13,
+   13 is abandoned, and `north` leaves d2 out of 14. Then 14 would say 900, and a restart would count
+   50 parcels twice, against rule 6. So for now it's carried, and 14 says 950.
+2. **What should be carried if a stage was given two offsets for one partition,** as an old manifest
+   can do? Both would break rule 11, and either might break rule 6. So for now the stage has to list
+   that partition.
 
 ## Rules that must always hold
 1. A stage saves only after the same marker has arrived on all its live inputs.
@@ -22,6 +29,10 @@ None.
 13. A plan's changes never apply to a checkpoint that was taken under that plan.
 14. With no plan, a restart resumes exactly when the latest manifest has just the pipeline's stages,
     and no other contradicts it.
+15. With `carry_positions` on, a partition that a stage has at the start, or in a complete checkpoint
+    of the run, is in every later manifest of that run, under that stage.
+16. With it off, a manifest gives each stage just the positions that it listed, and the setting costs
+    no time.
 
 ## Other rules
 - The library numbers the checkpoints, going on from the highest number in storage, or from 1.
@@ -49,6 +60,15 @@ None.
 - Partitions' names are compared exactly, and two stages may use the same one.
 - A stored manifest that repeats a partition still decodes, and a restart returns both positions.
   A plan moves or retires them together, and they don't clash with each other.
+
+## Carrying positions
+- A `Saved` for a checkpoint that never completes changes offsets, but not their order. A partition
+  that's new in it goes after the others.
+- A `Saved` that comes after its checkpoint was abandoned counts too, unless one from that stage was
+  already accepted for that checkpoint or a later one, or an earlier run began it.
+- Two positions for one partition, from the start or from such a late `Saved`, are carried as one if
+  their offsets are the same. If a stage leaves out several whose offsets differ, `RepeatedPartition`
+  names the first in the order that it had them, after any repeat in its own list.
 
 ## Plans
 - Of several faults, `StageAdded` names the first in the pipeline's list, and `StageRemoved` the first

@@ -23,7 +23,7 @@ fn main() -> Result<(), Box<dyn std::error::Error>> {
         Stage { name: "scan".into(), inputs: vec![] },
         Stage { name: "count".into(), inputs: vec!["scan".into()] },
     ];
-    let settings = Settings { timeout: Duration::from_secs(30).into(), keep: 1 };
+    let settings = Settings::with_defaults(Duration::from_secs(30).into());
     let mut aligner = start(&stages, &settings, &Stored::default())?.aligner;
     let clock = Instant::now();
 
@@ -103,7 +103,7 @@ fn main() -> Result<(), Box<dyn std::error::Error>> {
         Change::Move { from: "north".into(), partition: "d2".into(), to: "east".into() },
         Change::Rename { from: "count".into(), to: "tally".into() },
     ];
-    let settings = Settings { timeout: Duration::from_secs(30).into(), keep: 1 };
+    let settings = Settings::with_defaults(Duration::from_secs(30).into());
     let started = start_with_plan(&stages, &settings, &stored, Some(&Plan { version: 1, changes }))?;
 
     assert_eq!(started.assignments["tally"].snapshots, ["count"]);

@@ -5,6 +5,7 @@
 import ./assignment {
   Assignment, are_as_stored, assign, empty_assignments, follow_changes, lose_and_repeat_nothing,
 }
+import ./carry { Carry }
 import ./manifest { Manifest, Position, Version, first_repeat, has_distinct_partitions }
 import ./plan { Plan, applying, changes_due }
 import ./protocol { Action, Checkpoint, Event, Refusal }
@@ -20,6 +21,9 @@ pub data Settings {
   timeout: Timeout,
   // How many complete checkpoints stay in storage. A restart only ever uses the latest.
   keep: KeepCount = 1,
+  // Whether a manifest keeps the positions that a stage leaves out of its `saved`. Only a plan then
+  // takes a partition away from a stage.
+  carry_positions: Bool = false,
 }
 
 // The checkpoints of one run of a pipeline.
@@ -30,6 +34,8 @@ pub type Aligner {
   // What each manifest of this run records.
   version: Version,
   last_begun: Checkpoint,
+  // The positions that the stages needn't list again, or none if that setting is off.
+  carry: Carry?,
   // The checkpoint that's under way.
   round: Round? = none,
   // Every event that has been reported, and every action that `report` has returned. Only the
@@ -257,7 +263,8 @@ export fn start_with_plan(stages: [Stage], settings: Settings, stored: Stored, p
 
   last_begun = found.last() else 0
   version = plan?.version else resume_from?.version else 0
-  aligner = Aligner { topology, timeout: settings.timeout, retention, version, last_begun }
+  carry: Carry? = if settings.carry_positions { Carry(assignments) } else { none }
+  aligner = Aligner { topology, timeout: settings.timeout, retention, version, last_begun, carry }
   Start { aligner, resume_from, assignments, actions }
 }
 
@@ -704,7 +711,7 @@ fn Aligner.saved(
   @check_begun(checkpoint)
 
   if edit @round is some(round) and round.checkpoint == checkpoint {
-    return round.add_snapshot(stage, positions)
+    return round.add_snapshot(stage, positions, @carry)
   }
 
   // A slow snapshot can land after the rest of its checkpoint was deleted.
@@ -733,6 +740,7 @@ fn Aligner.manifest_stored(edit self, checkpoint: Checkpoint) -> List<Action> fa
   if @retention.keeps(checkpoint) { return [] }
   if not @is_storing(checkpoint) { fail :no_manifest(checkpoint) }
 
+  if edit @carry is some(carry) and @round is some(round) { carry.complete(round.saved) }
   @round = none
   [:commit(checkpoint)] + @retention.add(checkpoint)
 }

@@ -16,7 +16,8 @@ pub type Event =
   // A stage has handled the last record of an input, and no marker will come on it again.
   | input_ended(Input)
   // A stage's snapshot is durable, with all the output that the stage hadn't yet committed. A
-  // source gives the positions at which it sent the marker.
+  // source gives the positions at which it sent the marker. With `carry_positions`, it may leave
+  // out those that haven't changed since it last listed them, or since the start gave them.
   | saved(stage: Text, checkpoint: Checkpoint, positions: List<Position>)
   // A stage couldn't save, or knows that it won't be able to.
   | save_failed(stage: Text, checkpoint: Checkpoint)

@@ -1,5 +1,6 @@
 // One checkpoint on its way through the pipeline.
 
+import ./carry { Carry }
 import ./manifest { Manifest, Position, Version, find_repeat, has_distinct_partitions }
 import ./protocol { Action, Checkpoint, Reason, Refusal }
 import ./topology { Input, Topology }
@@ -134,8 +135,12 @@ pub fn Round.excuse(edit self, input: Input) -> List<Action> {
 }
 
 // Asks for the manifest to be stored, if this is the last stage to save.
-pub fn Round.add_snapshot(edit self, stage: Str, positions: [Position]) -> List<Action>
-    fails Refusal {
+pub fn Round.add_snapshot(
+  edit self,
+  stage: Str,
+  positions: [Position],
+  carry: Carry?,
+) -> List<Action> fails Refusal {
   if not @is_aligned(stage) { fail :not_told_to_save(stage, @checkpoint) }
   if @saved.get(stage) is some(earlier) {
     if earlier != positions { fail :already_saved(stage, @checkpoint) }
@@ -147,7 +152,9 @@ pub fn Round.add_snapshot(edit self, stage: Str, positions: [Position]) -> List<
   @unsaved.swap_remove(stage)
   @saved[stage] = positions
   if not @is_fully_saved() { return [] }
-  [:store_manifest(Manifest { checkpoint: @checkpoint, version: @version, positions: @saved })]
+
+  filled = if carry is some(known) { known.fill_in(@saved) } else { @saved }
+  [:store_manifest(Manifest { checkpoint: @checkpoint, version: @version, positions: filled })]
 }
 
 // Returns what the pipeline has to do if this checkpoint is given up.

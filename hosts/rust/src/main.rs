@@ -81,7 +81,7 @@ fn run(folder: &str, version: Version, fault: Option<Fault>) -> Result<()> {
     let storage = Storage::open(folder.into())?;
     // Either version may have to clear away what the other left.
     let stored = storage.list(&Version::ALL.map(Version::stages).concat())?;
-    let settings = Settings { timeout: TIMEOUT.into(), keep: 1 };
+    let settings = Settings { timeout: TIMEOUT.into(), keep: 1, carry_positions: false };
     let started = start_with_plan(&version.stages(), &settings, &stored, version.plan().as_ref())?;
 
     let offsets = depots.iter().map(|&name| first_offset(&started.assignments[name]));

@@ -14,7 +14,7 @@ fn timed<T>(work: impl FnOnce() -> T) -> (T, Duration) {
 /// Returns the time that a restart takes, and the best time for a checkpoint after it.
 fn times(stored: &Stored, keep: usize) -> (Duration, Duration) {
     let stages = [Stage { name: "scan".into(), inputs: vec![] }];
-    let settings = Settings { timeout: Micros(1), keep };
+    let settings = Settings { timeout: Micros(1), keep, carry_positions: false };
     let (mut aligner, restart) = timed(|| start(&stages, &settings, stored).unwrap().aligner);
 
     let checkpoints = (HISTORY + 1..HISTORY + 1000).map(|checkpoint| {

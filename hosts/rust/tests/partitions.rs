@@ -6,7 +6,7 @@ use stet_aligner::{start, Aligner, Event, Position, Refusal, Settings, Stage, St
 
 fn begun() -> Aligner {
     let stages = [Stage { name: "scan".into(), inputs: vec![] }];
-    let settings = Settings { timeout: Micros(1), keep: 1 };
+    let settings = Settings { timeout: Micros(1), keep: 1, carry_positions: false };
     let mut aligner = start(&stages, &settings, &Stored::default()).unwrap().aligner;
     aligner.report(&Event::Begin { now: Micros(0) }).unwrap();
     aligner

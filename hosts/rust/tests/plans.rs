@@ -29,7 +29,7 @@ fn deploy(
     let stored = Stored { manifests: vec![manifest], checkpoints: vec![12] };
     let stages: Vec<_> = stages.into_iter().map(|name| Stage { name, inputs: vec![] }).collect();
     let plan = Plan { version: 1, changes: changes.into_iter().collect() };
-    let settings = Settings { timeout: Micros(1), keep: 1 };
+    let settings = Settings { timeout: Micros(1), keep: 1, carry_positions: false };
 
     let clock = Instant::now();
     let answer = start_with_plan(&stages, &settings, &stored, Some(&plan));

@@ -3,8 +3,11 @@
 import ./assignment { Assignment }
 import ./manifest { Position }
 
+// An old manifest may have different offsets for one partition. Only the stage knows which it used.
+pub type Offset = known(u64) | unclear
+
 // One stage's partitions, in the order that they're carried.
-type Offsets = Map<Text, u64>
+type Offsets = Map<Text, Offset>
 
 pub type Carry { stages: Map<Text, Offsets> }
 
@@ -12,6 +15,19 @@ pub fn Carry.new(assignments: Map<Text, Assignment>) -> Carry {
   var stages = Map<Text, Offsets>()
   for stage, assignment in assignments { stages[stage] = offsets_of(assignment.positions) }
   Carry { stages }
+}
+
+// Returns the first partition that the stage has to list, and that isn't among these.
+pub fn Carry.first_unclear(self, stage: Str, listed: [Position]) -> Text? {
+  offsets = @stages[stage]
+  if not offsets.any((_, offset) => offset is :unclear) { return none }
+
+  names = partitions_of(listed)
+  for partition, offset in offsets {
+    if offset is :unclear and not names.has(partition) { return partition }
+  }
+
+  none
 }
 
 // Returns the positions that each stage listed, followed by those that it left out.
@@ -29,14 +45,23 @@ pub fn Carry.complete(edit self, saved: Map<Text, List<Position>>) {
 }
 
 fn offsets_of(positions: [Position]) -> Offsets {
-  Map.of(positions, position => (position.partition, position.offset))
+  var offsets = Map<Text, Offset>()
+  offsets.reserve(positions.size)
+  for position in positions {
+    edit offset = offsets.get_or_insert(position.partition, :known(position.offset))
+    if offset != :known(position.offset) { offset = :unclear }
+  }
+
+  offsets
 }
 
 fn left_out(offsets: Offsets, listed: [Position]) -> List<Position> {
   names = partitions_of(listed)
   var positions = List<Position>()
-  for partition, offset in offsets {
-    if not names.has(partition) { positions.push(Position { partition, offset }) }
+  for partition, carried in offsets {
+    if names.has(partition) { continue }
+    :known(offset) = carried else panic("a snapshot left out an unclear offset")
+    positions.push(Position { partition, offset })
   }
 
   positions

@@ -142,3 +142,22 @@ test "a second report is compared with the first as they were listed" {
   expect aligner.report(:saved("north", 13, in_full)) fails :already_saved("north", 13)
   expect aligner.save_others(13) == manifest_of(13, "d2=950 d1=1200")
 }
+
+test "a stage that was given two offsets for one partition has to say which is right" {
+  var aligner = start(depots, carrying, storage("d2=900 d1=1200 d1=5 d2=7 d2=900 d4=1")).aligner
+  _ = aligner.report(:begin(0s))
+  for (listed, named) in [("", "d2"), ("d2=7", "d1"), ("d4=1 d4=1", "d4")] {
+    saved = positions(listed)
+    expect aligner.report(:saved("north", 13, saved)) fails :repeated_partition("north", named)
+  }
+
+  expect aligner.report(:saved("north", 13, positions("d1=1200 d2=7"))) == []
+  expect aligner.save_others(13) == manifest_of(13, "d1=1200 d2=7 d4=1")
+  _ = aligner.report(:manifest_stored(13))
+  expect aligner.next_manifest(14) == manifest_of(14, "d1=1200 d2=7 d4=1")
+}
+
+test "a position that a stage was given twice is carried once" {
+  var aligner = start(depots, carrying, storage("d1=1200 d2=900 d1=1200")).aligner
+  expect aligner.next_manifest(13) == manifest_of(13, "d1=1200 d2=900")
+}

@@ -60,6 +60,7 @@ pub type Refusal =
   // Some stage hasn't saved this checkpoint, so it has no manifest to store.
   | no_manifest(Checkpoint)
   // This stage gave two positions for one partition, so a restart couldn't tell where to resume.
+  // Or, with `carry_positions`, it left out a partition for which it has two different offsets.
   | repeated_partition(stage: Text, partition: Text)
 
 pub Refusal is Shown {

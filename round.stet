@@ -148,6 +148,9 @@ pub fn Round.add_snapshot(
   }
 
   if find_repeat(positions) is some(at) { fail :repeated_partition(stage, positions[at].partition) }
+  if carry?.first_unclear(stage, positions) is some(partition) {
+    fail :repeated_partition(stage, partition)
+  }
 
   @unsaved.swap_remove(stage)
   @saved[stage] = positions

@@ -263,7 +263,7 @@ export fn start_with_plan(stages: [Stage], settings: Settings, stored: Stored, p
 
   last_begun = found.last() else 0
   version = plan?.version else resume_from?.version else 0
-  carry: Carry? = if settings.carry_positions { Carry(assignments) } else { none }
+  carry: Carry? = if settings.carry_positions { Carry(assignments, last_begun) } else { none }
   aligner = Aligner { topology, timeout: settings.timeout, retention, version, last_begun, carry }
   Start { aligner, resume_from, assignments, actions }
 }
@@ -710,12 +710,15 @@ fn Aligner.saved(
   if not @topology.has_stage(stage) { fail :unknown_stage(stage) }
   @check_begun(checkpoint)
 
-  if edit @round is some(round) and round.checkpoint == checkpoint {
-    return round.add_snapshot(stage, positions, @carry)
+  actions: List<Action> = if edit @round is some(round) and round.checkpoint == checkpoint {
+    round.add_snapshot(stage, positions, @carry)
+  } else {
+    // A slow snapshot can land after the rest of its checkpoint was deleted.
+    if @retention.keeps(checkpoint) { [] } else { [:delete(checkpoint)] }
   }
 
-  // A slow snapshot can land after the rest of its checkpoint was deleted.
-  if @retention.keeps(checkpoint) { [] } else { [:delete(checkpoint)] }
+  if edit @carry is some(carry) { carry.record(stage, checkpoint, positions) }
+  actions
 }
 
 fn Aligner.save_failed(edit self, stage: Str, checkpoint: Checkpoint) -> List<Action>
@@ -740,7 +743,7 @@ fn Aligner.manifest_stored(edit self, checkpoint: Checkpoint) -> List<Action> fa
   if @retention.keeps(checkpoint) { return [] }
   if not @is_storing(checkpoint) { fail :no_manifest(checkpoint) }
 
-  if edit @carry is some(carry) and @round is some(round) { carry.complete(round.saved) }
+  if edit @carry is some(carry) and @round is some(round) { carry.reorder(round.saved) }
   @round = none
   [:commit(checkpoint)] + @retention.add(checkpoint)
 }

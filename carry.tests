@@ -161,3 +161,56 @@ test "a position that a stage was given twice is carried once" {
   var aligner = start(depots, carrying, storage("d1=1200 d2=900 d1=1200")).aligner
   expect aligner.next_manifest(13) == manifest_of(13, "d1=1200 d2=900")
 }
+
+// Has north list these for a checkpoint that times out, either before or after it does.
+fn Aligner.list_in_vain(edit self, checkpoint: Checkpoint, north: Str, is_late: Bool) {
+  _ = @report(:begin(0s))
+  if is_late { _ = @report(:tick(10s)) }
+  _ = @report(:saved("north", checkpoint, positions(north)))
+  _ = @report(:tick(10s))
+}
+
+test "an offset that was listed for an abandoned checkpoint needn't be listed again" {
+  var aligner = start(depots, carrying, storage()).aligner
+  aligner.list_in_vain(13, "d4=5 d2=950", is_late: each(false, true))
+  expect aligner.next_manifest(14) == manifest_of(14, "d1=1200 d2=950 d4=5")
+}
+
+test "an abandoned checkpoint that changed no offset leaves no trace" {
+  var aligner = start(depots, carrying, storage()).aligner
+  aligner.list_in_vain(13, "d2=900", is_late: each(false, true))
+  expect aligner.next_manifest(14) == manifest_of(14, "d1=1200 d2=900")
+}
+
+test "a slow snapshot counts while the next checkpoint is under way, but never undoes a later one" {
+  var aligner = start(depots, carrying, storage()).aligner
+  for _ in 13..=14 {
+    _ = aligner.report(:begin(0s))
+    _ = aligner.report(:tick(10s))
+  }
+
+  _ = aligner.report(:begin(0s))
+  expect aligner.report(:saved("north", 14, positions("d2=960"))) == [:delete(14)]
+  expect aligner.report(:saved("north", 13, positions("d2=950"))) == [:delete(13)]
+  _ = aligner.report(:saved("north", 15, []))
+  expect aligner.save_others(15) == manifest_of(15, "d1=1200 d2=960")
+
+  _ = aligner.report(:manifest_stored(15))
+  _ = aligner.report(:saved("north", each(12, 13, 14, 15), positions("d2=1 d9=1")))
+  expect aligner.next_manifest(16) == manifest_of(16, "d1=1200 d2=960")
+}
+
+test "nothing is carried from an earlier run's snapshot, whose parcels are read again" {
+  var aligner = start(depots, carrying, Stored { ..storage(), checkpoints: [13] }).aligner
+  _ = aligner.report(:saved("north", each(12, 13), positions("d2=950")))
+  expect aligner.next_manifest(14) == manifest_of(14, "d1=1200 d2=900")
+}
+
+test "a late report settles an unclear offset, and one that it gives two for has to be listed" {
+  var aligner = start(depots, carrying, storage("d1=1200 d1=5 d2=900")).aligner
+  aligner.list_in_vain(13, "d1=1300 d2=950 d2=960", is_late: true)
+  _ = aligner.report(:begin(0s))
+  expect aligner.report(:saved("north", 14, [])) fails :repeated_partition("north", "d2")
+  _ = aligner.report(:saved("north", 14, positions("d2=960")))
+  expect aligner.save_others(14) == manifest_of(14, "d2=960 d1=1300")
+}

@@ -25,6 +25,8 @@ type Worker {
   // All that the stage has handled, which is both its state and its output.
   seen: List<Route> = [],
   offset: u64 = 0,
+  // The offset that it last listed, or that the start gave it.
+  listed: u64? = none,
   is_finished: Bool = false,
   mailbox: Deque<Action> = Deque(),
 }
@@ -40,6 +42,7 @@ type Storage {
 
 type Run {
   stages: List<Stage>,
+  settings: Settings,
   storage: Storage,
   aligner: Aligner,
   workers: Map<Text, Worker> = Map(),
@@ -55,7 +58,7 @@ type Run {
 fn Run.new(stages: [Stage], settings: Settings, storage: Storage) -> Run {
   manifests = storage.manifests.values().map(text => Manifest.decode(text))
   started = start(stages, settings, Stored { manifests, checkpoints: storage.snapshots.keys() })
-  var run = Run { stages, storage, aligner: started.aligner }
+  var run = Run { stages, settings, storage, aligner: started.aligner }
 
   for stage in stages {
     var worker = Worker {}
@@ -64,6 +67,7 @@ fn Run.new(stages: [Stage], settings: Settings, storage: Storage) -> Run {
       worker.seen =
         assignment.snapshots.flat_map(name => storage.snapshots[manifest.checkpoint][name])
       worker.offset = assignment.positions[0].offset
+      worker.listed = worker.offset
     }
 
     run.workers[stage.name] = worker
@@ -173,6 +177,11 @@ fn Run.finish_upload(edit self, edit rng: random.Rng, is_failure: Bool) {
   Upload { stage, checkpoint, seen, offset } = @uploads.remove(rng.below(@uploads.size))
   @storage.snapshots.get_or_insert(checkpoint, Map())[stage] = if is_failure { [] } else { seen }
   if is_failure { return @report(:save_failed(stage, checkpoint)) }
+  if @settings.carry_positions and @workers[stage].listed == offset {
+    return @report(:saved(stage, checkpoint, []))
+  }
+
+  @workers[stage].listed = offset
   @report(:saved(stage, checkpoint, [Position { partition: "scans", offset }]))
 }
 
@@ -239,7 +248,12 @@ fn expected_routes(stages: [Stage]) -> Map<Text, List<Route>> {
 test "every parcel is committed exactly once, despite delays, failures and crashes" (seed: u64) {
   var rng = random.new(seed)
   stages = random_stages(edit rng)
-  settings = Settings { timeout: 1ms + 1ms * rng.below(400), keep: 1 + rng.below(3) }
+  settings = Settings {
+    timeout: 1ms + 1ms * rng.below(400),
+    keep: 1 + rng.below(3),
+    carry_positions: each(false, true),
+  }
+
   var run = Run(stages, settings, Storage {})
 
   for _ in 0..1500 {

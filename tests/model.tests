@@ -38,7 +38,14 @@ type Model {
   attempt: Attempt = Attempt {},
   ended: List<Input> = [],
   complete: List<Checkpoint> = [],
+  // The positions of the latest complete checkpoint, and the reports that have counted since.
+  had: Map<Text, List<Position>> = Map(),
+  reports: List<Report> = [],
+  // Reports up to this number are from an earlier run, or no newer than that checkpoint.
+  settled: Checkpoint = 0,
 }
+
+type Report { stage: Text, checkpoint: Checkpoint, positions: List<Position> }
 
 fn Model.is_current(self, checkpoint: Checkpoint) -> Bool {
   @is_under_way and checkpoint == @latest
@@ -70,6 +77,34 @@ fn Model.paused(self) -> List<Input> {
   waiting.flat_map(name => @attempt.markers.filter(input => input.stage == name))
 }
 
+// Returns each partition that a stage leaves out, with the offsets that it last had for it.
+fn Model.left_out(self, stage: Str, listed: [Position]) -> List<(Text, List<u64>)> {
+  if not @settings.carry_positions { return [] }
+
+  var lists: List<List<Position>> = [@had.get(stage) else []]
+  lists += @reports.filter(report => report.stage == stage).map(report => report.positions)
+  partitions = Set.of(lists.flat_map(list => list.map(position => position.partition))).keys()
+  partitions.filter(name => offsets_in(listed, name).is_empty()).map(name => {
+    mentions = lists.map(list => offsets_in(list, name)).filter(found => not found.is_empty())
+    (name, mentions[mentions.size - 1])
+  })
+}
+
+fn offsets_in(positions: [Position], partition: Str) -> List<u64> {
+  positions.filter(position => position.partition == partition).map(position => position.offset)
+}
+
+fn Model.manifest(self) -> Manifest {
+  var manifest = Manifest { checkpoint: @latest, version: @version, positions: Map() }
+  for stage, listed in @attempt.snapshots {
+    carried = @left_out(stage, listed)
+    manifest.positions[stage] =
+      listed + carried.map(((partition, offsets)) => Position { partition, offset: offsets[0] })
+  }
+
+  manifest
+}
+
 fn Model.check(self, event: Event) fails Refusal {
   match event {
     :saved(stage, _, _) | :save_failed(stage, _) if not names.has(stage) =>
@@ -92,6 +127,10 @@ fn Model.check(self, event: Event) fails Refusal {
       partitions = positions.map(position => position.partition)
       for at, partition in partitions {
         if partitions[..at].has(partition) { fail :repeated_partition(stage, partition) }
+      }
+
+      for (partition, offsets) in @left_out(stage, positions) {
+        if offsets.min() != offsets.max() { fail :repeated_partition(stage, partition) }
       }
     }
     :save_failed(stage, number) if @has_manifest(number) => fail :already_saved(stage, number)
@@ -119,6 +158,9 @@ fn Model.abandon(edit self, reason: Reason) -> List<Action> {
 fn Model.commit(edit self) -> List<Action> {
   kept_before = @kept()
   @complete.push(@latest)
+  @had = @manifest().positions
+  @reports.clear()
+  @settled = @latest
   @is_under_way = false
   dropped = kept_before.filter(checkpoint => not @kept().has(checkpoint))
   [Action.commit(@latest)] + dropped.map(checkpoint => Action.delete(checkpoint))
@@ -126,6 +168,12 @@ fn Model.commit(edit self) -> List<Action> {
 
 fn Model.report(edit self, event: Event) -> List<Action> fails Refusal {
   @check(event)
+  if event is :saved(stage, checkpoint, positions)
+      and checkpoint > @settled
+      and @reports.all(report => report.stage != stage or report.checkpoint < checkpoint) {
+    @reports.push(Report { stage, checkpoint, positions })
+  }
+
   before = copy self
   match event {
     :begin(now) => {
@@ -139,15 +187,7 @@ fn Model.report(edit self, event: Event) -> List<Action> fails Refusal {
     :input_ended(input) => @ended.push_unique(input)
     :saved(stage, number, positions) if @is_current(number) => {
       @attempt.snapshots[stage] = positions
-      if before.unsaved() == [stage] {
-        return [
-          :store_manifest(Manifest {
-            checkpoint: number,
-            version: @version,
-            positions: @attempt.snapshots,
-          }),
-        ]
-      }
+      if before.unsaved() == [stage] { return [:store_manifest(@manifest())] }
     }
     :save_failed(stage, number) if @is_current(number) => return @abandon(:save_failed(stage))
     :saved(_, number, _) | :save_failed(_, number) if not @kept().has(number) =>
@@ -194,17 +234,38 @@ fn random_name(edit rng: random.Rng) -> Text {
   if rng.below(8) == 0 { "west" } else { names[rng.below(names.size)] }
 }
 
+// Half the runs are restarts, from a manifest that may repeat a partition.
+fn random_storage(edit rng: random.Rng, version: Version) -> Stored {
+  if rng.below(2) == 0 { return Stored {} }
+
+  positions = Map.of(names, name => (name, random_positions(edit rng) + random_positions(edit rng)))
+  manifest = Manifest { checkpoint: 1, version, positions }
+  Stored { manifests: [manifest], checkpoints: [u64(1 + rng.below(3))] }
+}
+
 test "every answer agrees with a plain model, whatever is reported" (seed: u64) {
   var rng = random.new(seed)
-  settings = Settings { timeout: 30ms + 1ms * rng.below(100), keep: 1 + rng.below(3) }
+  settings = Settings {
+    timeout: 30ms + 1ms * rng.below(100),
+    keep: 1 + rng.below(3),
+    carry_positions: each(false, true),
+  }
+
   plan: Plan? = if rng.below(2) == 0 {
     none
   } else {
     Plan { version: u64(rng.below(3)), changes: [] }
   }
 
-  var aligner = start_with_plan(stages, settings, Stored {}, plan).aligner
-  var model = Model { settings, version: plan?.version else 0 }
+  version = plan?.version else 0
+  stored = random_storage(edit rng, version)
+  var aligner = start_with_plan(stages, settings, stored, plan).aligner
+  latest = stored.checkpoints.max() else 0
+  var model = Model { settings, version, latest, settled: latest }
+  if stored.manifests is [manifest] {
+    model.complete = [manifest.checkpoint]
+    model.had = manifest.positions
+  }
 
   for step in 0..800 {
     event = random_event(edit rng, 1ms * step, model.latest)

@@ -5,7 +5,7 @@
 import ./assignment {
   Assignment, are_as_stored, assign, empty_assignments, follow_changes, lose_and_repeat_nothing,
 }
-import ./carry { Carry }
+import ./carry { Carry, offset_in }
 import ./manifest { Manifest, Position, Version, first_repeat, has_distinct_partitions }
 import ./plan { Plan, applying, changes_due }
 import ./protocol { Action, Checkpoint, Event, Refusal }
@@ -91,6 +91,20 @@ pub type Aligner {
   claim every checkpoint in @retention.kept() { checkpoint <= @last_begun }
   claim if @round is some(round) {
     round.checkpoint == @last_begun and not @retention.kept().has(round.checkpoint)
+  }
+  // Positions are carried for every stage, and take in each snapshot of the round.
+  claim if @carry is some(carry) {
+    every stage: Text {
+      carry.has_stage(stage) == @topology.has_stage(stage) and carry.as_of(stage) <= @last_begun
+    }
+  }
+  claim if @carry is some(carry) and @round is some(round) {
+    every stage: Text {
+      round.saved.has(stage) == (carry.as_of(stage) == round.checkpoint)
+    }
+  }
+  claim if @carry is some(carry) and @round is some(round) {
+    every stage, listed in round.saved { carry.has_recorded(stage, listed) }
   }
 
 pub data Start {
@@ -186,6 +200,19 @@ export fn start_with_plan(stages: [Stage], settings: Settings, stored: Stored, p
   // Wherever they're sent, no snapshot or position is lost, altered or given to two stages.
   claim if succeeds and result.resume_from is some(manifest) {
     lose_and_repeat_nothing(result.assignments, manifest, applying(plan, manifest.version))
+  }
+
+  // **Carrying.** With that setting on, each stage begins with the offsets that it's given.
+  claim if succeeds {
+    (result.aligner.carry is not none) == settings.carry_positions
+  }
+
+  claim if succeeds and result.aligner.carry is some(carry) {
+    every stage, assignment in result.assignments {
+      carry.as_of(stage) == result.aligner.last_begun and every partition: Text {
+        carry.offset(stage, partition) == offset_in(assignment.positions, partition)
+      }
+    }
   }
 
   // **Versions.** A run's manifests get its plan's version, and the plan leaves those as they are.
@@ -381,6 +408,48 @@ export fn Aligner.report(edit self, event: Event) -> List<Action> fails Refusal 
     }
   }
 
+  // **Carrying.** A manifest has just the partitions that its stages have, at their latest offsets.
+  claim if succeeds and @carry is some(carry) {
+    every action in result {
+      if action is :store_manifest(manifest) {
+        every stage, positions in manifest.positions {
+          every partition: Text {
+            offset_in(positions, partition) == carry.offset(stage, partition)
+          }
+        }
+      }
+    }
+  }
+
+  // No event takes a partition away from a stage, so it's in every later manifest.
+  claim if old @carry is some(before) and @carry is some(carry) {
+    every stage: Text {
+      every partition: Text {
+        if before.offset(stage, partition) is not none {
+          carry.offset(stage, partition) is not none
+        }
+      }
+    }
+  }
+
+  // A stage's newest snapshot sets the offsets that it lists, whatever becomes of its checkpoint.
+  // Nothing else changes one.
+  claim if succeeds and old @carry is some(before) and @carry is some(carry) {
+    every stage: Text {
+      if event is :saved(who, checkpoint, listed)
+          and who == stage
+          and checkpoint > before.as_of(stage) {
+        carry.as_of(stage) == checkpoint and every partition: Text {
+          carry.offset(stage, partition) == before.offset_after(stage, listed, partition)
+        }
+      } else {
+        carry.as_of(stage) == before.as_of(stage) and every partition: Text {
+          carry.offset(stage, partition) == before.offset(stage, partition)
+        }
+      }
+    }
+  }
+
   // **Deletion.** A kept checkpoint is never deleted, nor one that may yet complete.
   claim if succeeds {
     every action in result {
@@ -520,6 +589,7 @@ export fn Aligner.report(edit self, event: Event) -> List<Action> fails Refusal 
   claim @retention.limit == old @retention.limit
     and @timeout == old @timeout
     and @version == old @version
+    and (@carry is none) == (old @carry is none)
   claim @history == old @history + [event]
   claim if succeeds { @told == old @told + result }
 
@@ -590,6 +660,11 @@ spec fn Aligner.reason_to_refuse(self, event: Event) -> Refusal? {
         and @snapshot(stage, number) is none
         and first_repeat(positions) is some(at) =>
           :repeated_partition(stage, positions[at].partition)
+    :saved(stage, number, positions)
+      if @round?.checkpoint == number
+        and @snapshot(stage, number) is none
+        and @carry?.first_unclear(stage, positions) is some(partition) =>
+          :repeated_partition(stage, partition)
     :save_failed(stage, number) if @has_manifest(number) => :already_saved(stage, number)
     :manifest_stored(number) if not @has_manifest(number) => :no_manifest(number)
     else => none
@@ -635,7 +710,13 @@ spec fn Aligner.is_faithful(self, manifest: Manifest) -> Bool {
   manifest.version == @version
     and every stage: Text { manifest.positions.has(stage) == @topology.has_stage(stage) }
     and every stage, positions in manifest.positions {
-      @history.has(:saved(stage, manifest.checkpoint, positions))
+      @snapshot(stage, manifest.checkpoint) is some(listed)
+        and @history.has(:saved(stage, manifest.checkpoint, listed))
+        and if @carry is none {
+          positions == listed
+        } else {
+          positions.first_items(listed.size) == listed
+        }
     }
 }
 

@@ -141,6 +141,10 @@ pub fn Round.add_snapshot(
   positions: [Position],
   carry: Carry?,
 ) -> List<Action> fails Refusal {
+  proved require if carry is some(known) {
+    known.has_stage(stage) and every name, listed in @saved { known.has_recorded(name, listed) }
+  }
+
   if not @is_aligned(stage) { fail :not_told_to_save(stage, @checkpoint) }
   if @saved.get(stage) is some(earlier) {
     if earlier != positions { fail :already_saved(stage, @checkpoint) }

@@ -123,15 +123,7 @@ pub fn Carry.fill_in(self, saved: Map<Text, List<Position>>) -> Map<Text, List<P
   claim every stage, positions in result { @is_filled_in(stage, saved[stage], positions) }
 
   var filled = Map<Text, List<Position>>()
-  for stage, listed in saved {
-    invariant every name: Text {
-      filled.has(name) == (saved.has(name) and not _rest.has(name))
-    }
-
-    invariant every name, positions in filled { @is_filled_in(name, saved[name], positions) }
-
-    filled[stage] = @all_positions(stage, listed)
-  }
+  for stage, listed in saved { filled[stage] = @all_positions(stage, listed) }
 
   filled
 }
@@ -226,18 +218,7 @@ fn put_all(edit offsets: Offsets, more: Offsets) {
     offsets.get(partition) == (more.get(partition) else (old offsets).get(partition))
   }
 
-  for partition, offset in more {
-    invariant every name: Text {
-      offsets.get(name)
-        == if more.has(name) and not _rest.has(name) {
-          more.get(name)
-        } else {
-          (old offsets).get(name)
-        }
-    }
-
-    offsets[partition] = offset
-  }
+  for partition, offset in more { offsets[partition] = offset }
 }
 
 fn offsets_of(positions: [Position]) -> Offsets {
@@ -260,13 +241,7 @@ fn partitions_of(positions: [Position]) -> Set<Str> {
 
   var names = Set<Str>()
   names.reserve(positions.size)
-  for at, position in positions {
-    invariant every name: Text {
-      names.has(name) == (offset_in(positions[..at], name) is not none)
-    }
-
-    names.add(position.partition)
-  }
+  for position in positions { names.add(position.partition) }
 
   names
 }

@@ -31,8 +31,8 @@
     and no other contradicts it.
 15. With `carry_positions` on, a partition that a stage has at the start, or in a complete checkpoint
     of the run, is in every later manifest of that run, under that stage.
-16. With it off, a manifest gives each stage just the positions that it listed, and the setting costs
-    no time.
+16. With it off, a manifest gives each stage just the positions that it listed, and no call is slower
+    for the setting being there.
 
 ## Other rules
 - The library numbers the checkpoints, going on from the highest number in storage, or from 1.

@@ -78,6 +78,28 @@ To avoid that reuse, durably record each new number before any stage gets its `S
 
 Take `now` from a clock that never goes back, such as `Instant`, or pauses can outlast the timeout.
 
+## Keeping the position of a quiet partition
+By default, a manifest has just the positions that each `Saved` lists. With `carry_positions` on, a
+stage needn't list a partition whose offset hasn't changed since it last listed it, or since the start
+gave it:
+
+    let settings = Settings { carry_positions: true, ..Settings::with_defaults(timeout) };
+
+A stage's positions in the manifest are then those that it lists, in that order, followed by those
+that it left out, in their earlier order. So if `north` had d1=1200, d2=900 and lists d2=950, it gets
+d2=950, d1=1200. A listed offset is taken as it is, even if it's lower than before, and a second
+`Saved` is compared with the first as they were listed. The stored form is the same, so any restart
+may turn the setting on or off.
+
+- **With it on, only a plan takes a partition away from a stage.** So a pipeline that hands partitions
+  between stages during a run should leave it off.
+- **An offset counts as listed once `report` has accepted its `Saved`,** even if that checkpoint is
+  abandoned, or already was. It doesn't count if its snapshot failed or is still being written, so
+  decide what to leave out as you report. A `Saved` that comes after the same stage's `Saved` for a
+  later checkpoint changes no offset.
+- **A stage has to list a partition for which it has two different offsets,** as it may from an old
+  manifest. Until it does, its `Saved` is refused as `RepeatedPartition`.
+
 ## Deploying a pipeline whose stages have changed
 `start` refuses stages that aren't those of the latest manifest. To change them, call
 `start_with_plan`. Here a deploy adds `east`, gives it one of `north`'s partitions, and renames
@@ -135,6 +157,9 @@ the same name, and any other position goes with its snapshot.
   there's no manifest. With no plan, a run keeps the version that it resumed from, or 0. So the first
   plan is version 1, and each has to complete a checkpoint before you deploy the next.
 - **You can go back until a new checkpoint completes,** since nothing is rewritten.
+- **With no plan, a start compares only the stages' names.** So the old pipeline can still start after
+  a plan that kept every name, such as a swap, has completed a checkpoint. To have that start refused,
+  as `WrongVersion`, give the old pipeline a plan of version 0 with no changes.
 
 After a bad pipeline and conflicting manifests, the refusals come in this order:
 
@@ -191,8 +216,14 @@ These hold for any stages, any plan and any events, in any order. The claims are
   another. It resumes only after the stage is told to save or the checkpoint is abandoned, and a
   stage that's told to save has no input left paused.
 - **Committing.** The last stage's snapshot brings the manifest, which has every stage, with the
-  positions that were first accepted from it, and never gives a stage two for one partition. A run
-  commits a new checkpoint exactly when that manifest is first reported stored.
+  positions that were first accepted from it, and never gives a stage two for one partition. Only with
+  `carry_positions` on do any others follow them. A run commits a new checkpoint exactly when that
+  manifest is first reported stored.
+- **Carrying.** With that setting on, a partition that a stage has at the start, or in a complete
+  checkpoint of the run, is in every later manifest of that run, under that stage. So is one that it
+  lists in an accepted `Saved` for a checkpoint of this run, if that's a later checkpoint than any
+  that it had saved. The offset is the last that it listed in that way, or else the start's, and the
+  stage has no other partitions.
 - **Abandoning.** Abandoning a checkpoint resumes every paused input, and deletes that checkpoint.
   Until every stage has saved, a failed save abandons it, and so does a tick once the timeout has
   passed since its `Begin`. Nothing else does. While any input is paused there's a deadline.
@@ -233,6 +264,8 @@ other value, such as `Duration::MAX`, gets `Error::Call`.
   only on the Rust pipeline.
 - The rest of each answer: the order of its actions, that there are no extra ones, and the reason in
   `Abandoned`. Answers to random events are compared with [a plain model](tests/model.tests).
+- The order of the positions that a stage left out, and which partition is named when it has to list
+  several. The same model checks those.
 - That a start reports a cycle exactly when there is one, and refuses a repeated stage or input.
 - Which fault a start names when there are several. Answers to random plans are compared with
   [another plain model](tests/plan_model.tests).
@@ -242,4 +275,5 @@ other value, such as `Duration::MAX`, gets `Error::Call`.
 - Size. With a million streams, a checkpoint took about a second of the library's time. A chain of
   100,000 stages restarts from its manifest. Keeping a million checkpoints is about as quick as
   keeping one. A `Saved` with 200,000 partitions takes about 5 to 20 ms. A plan with 200,000 changes
-  takes up to about a second.
+  takes up to about a second. With `carry_positions` on, a checkpoint took 25 to 75 ms for 200,000
+  partitions, and 3 s for ten million.

@@ -5,7 +5,8 @@ use stet_aligner::{
     start, Action, Aligner, Event, Input, Manifest, Position, Refusal, Settings, Stage, Stored,
 };
 
-const SETTINGS: Settings = Settings { timeout: Micros(10_000_000), keep: 1, carry_positions: false };
+const SETTINGS: Settings =
+    Settings { timeout: Micros(10_000_000), keep: 1, carry_positions: false };
 
 fn stage(name: &str, inputs: &[&str]) -> Stage {
     Stage { name: name.into(), inputs: inputs.iter().map(|&from| from.into()).collect() }

@@ -215,15 +215,15 @@ These hold for any stages, any plan and any events, in any order. The claims are
 - **Pausing.** A live input is paused exactly while its marker has come and its stage awaits
   another. It resumes only after the stage is told to save or the checkpoint is abandoned, and a
   stage that's told to save has no input left paused.
-- **Committing.** The last stage's snapshot brings the manifest, which has every stage, with the
-  positions that were first accepted from it, and never gives a stage two for one partition. Only with
-  `carry_positions` on do any others follow them. A run commits a new checkpoint exactly when that
-  manifest is first reported stored.
-- **Carrying.** With that setting on, a partition that a stage has at the start, or in a complete
-  checkpoint of the run, is in every later manifest of that run, under that stage. So is one that it
-  lists in an accepted `Saved` for a checkpoint of this run, if that's a later checkpoint than any
-  that it had saved. The offset is the last that it listed in that way, or else the start's, and the
-  stage has no other partitions.
+- **Committing.** A manifest is handed out as soon as every stage has saved, and never before. A run
+  commits a new checkpoint exactly when its manifest is first reported stored.
+- **Positions.** A manifest has every stage, with the positions from its first accepted `Saved` for
+  that checkpoint. It has no others unless `carry_positions` is on, and never gives a stage two for
+  one partition.
+- **Carrying.** With that setting on, a manifest gives each stage just the partitions that the start
+  gave it or that it has listed since, even for an abandoned checkpoint. Each is at the offset last
+  listed, or else the start's. A `Saved` doesn't count toward this if it's refused, if it's for an
+  earlier run's checkpoint, or if the stage had already saved that checkpoint or a later one.
 - **Abandoning.** Abandoning a checkpoint resumes every paused input, and deletes that checkpoint.
   Until every stage has saved, a failed save abandons it, and so does a tick once the timeout has
   passed since its `Begin`. Nothing else does. While any input is paused there's a deadline.
@@ -231,9 +231,8 @@ These hold for any stages, any plan and any events, in any order. The claims are
   comes, and nor is one that may yet complete. An older one is deleted when a commit pushes it out.
   A late `Saved` or `SaveFailed` for one that's gone has it deleted again.
 - **Starting.** A pipeline that starts has at least one stage, and each input comes from one of them.
-  Unless it reports a cycle, a start fails only for a fault that the stages, the latest manifest or
-  the plan really have, and the refusal names one. It never succeeds if that manifest is contradicted
-  by another, or any refusal in the table above applies.
+  A start never succeeds if the latest checkpoint has two different manifests, or if a refusal in the
+  table above applies. Any refusal other than `Cycle` names a fault that's really there.
 - **Restarting.** A restart that succeeds resumes from the highest-numbered manifest that it's
   given. With no plan, that has just the pipeline's stages, and each gets its own snapshot and
   positions. It commits that checkpoint and no other, keeps the latest `keep` complete ones, deletes
@@ -241,17 +240,18 @@ These hold for any stages, any plan and any events, in any order. The claims are
 - **Plans.** Each snapshot and each position of that manifest goes to exactly one stage, unaltered,
   unless the plan removes that snapshot or retires that position. Each stage gets just what the plan
   sends it, in the order given above, or nothing if there's no manifest.
-- **Versions.** Every manifest of a run has its plan's version, or with no plan the resumed one's, or
-  0. A restart from a manifest of the plan's own version gives each stage its own snapshot and
-  positions, so a plan never applies to a checkpoint that was taken under it.
+- **Versions.** Every manifest of a run has its plan's version. With no plan, it has the version that
+  the run resumed from, or 0. A plan's changes never apply to a manifest of the plan's own version:
+  each stage gets its own snapshot and positions.
 - **Manifests.** Whatever `encode` writes, `decode` reads back the same. If any one byte of it is
   changed, `decode` refuses it.
-- **Refusing.** An event is refused exactly when `reason_to_refuse` lists a reason, and with that
-  reason. One that names an unknown stage or input is always refused. A refused event changes
+- **Refusing.** An event is refused only for a listed reason, such as naming an unknown stage or input,
+  and always when one applies. The list is `reason_to_refuse`, in aligner.stet. A refused event changes
   nothing, and no event makes the library panic.
 
-The proofs stop at the actions that one run returns. They don't cover the Rust binding or the sample
-pipeline. The library believes what it's told: it can't know that a snapshot is really durable, that
+The proofs stop at the actions that one run returns, and assume that memory doesn't run out. They
+don't cover the Rust binding or the sample pipeline. The library believes what it's told: it can't
+know that a snapshot is really durable, that a stage listed every position that it should have, that
 a restart was given all that's in storage, or that the pipeline did as it said.
 
 ## What's checked at run time
@@ -266,6 +266,7 @@ other value, such as `Duration::MAX`, gets `Error::Call`.
   `Abandoned`. Answers to random events are compared with [a plain model](tests/model.tests).
 - The order of the positions that a stage left out, and which partition is named when it has to list
   several. The same model checks those.
+- That a start never panics. Its proofs cover only the answers and refusals that it returns.
 - That a start reports a cycle exactly when there is one, and refuses a repeated stage or input.
 - Which fault a start names when there are several. Answers to random plans are compared with
   [another plain model](tests/plan_model.tests).

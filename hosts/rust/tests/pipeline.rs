@@ -2,9 +2,10 @@
 
 use std::collections::BTreeMap;
 use std::io::{BufRead, BufReader};
+use std::os::unix::fs::symlink;
 use std::path::{Path, PathBuf};
 use std::process::{Child, Command, Stdio};
-use std::time::Duration;
+use std::time::{Duration, Instant};
 use std::{fs, thread};
 
 // At one checkpoint, the counter had released two lines and was holding two more.
@@ -52,6 +53,16 @@ fn spawn(command: &mut Command) -> Child {
 fn ending(run: Child) -> (Option<i32>, String) {
     let output = run.wait_with_output().unwrap();
     (output.status.code(), String::from_utf8(output.stderr).unwrap())
+}
+
+/// Waits for a run that may never end by itself, and kills it after ten seconds.
+fn prompt_ending(mut run: Child) -> (Option<i32>, String) {
+    let clock = Instant::now();
+    while run.try_wait().unwrap().is_none() && clock.elapsed() < Duration::from_secs(10) {
+        thread::sleep(Duration::from_millis(10));
+    }
+    run.kill().unwrap();
+    ending(run)
 }
 
 fn in_use(folder: &Path) -> String {
@@ -344,4 +355,65 @@ fn a_depot_whose_position_is_missing_does_not_start_again_from_the_beginning() {
         "south": [{"partition": "scans", "offset": 2}]}}"#;
     plant(&folder.join("5/manifest"), manifest);
     assert_eq!(refusal(&folder), "the latest checkpoint lacks a depot's position\n");
+}
+
+/// Starts a run, and returns a second into its three-second wait for a lost marker.
+fn waiting_run(folder: &Path) -> Child {
+    let run = spawn(parcels(folder).arg("missing-marker"));
+    thread::sleep(Duration::from_secs(1));
+    run
+}
+
+#[test]
+fn a_run_whose_folder_is_removed_stops_and_does_not_create_it_again() {
+    let folder = new_folder("removed");
+    let run = waiting_run(&folder);
+    fs::remove_dir_all(&folder).unwrap();
+
+    assert_eq!(prompt_ending(run), (Some(1), format!("{} was removed\n", folder.display())));
+    assert!(!folder.exists());
+}
+
+#[test]
+fn a_run_whose_folder_is_removed_leaves_a_new_one_of_that_name_alone() {
+    let folder = new_folder("replaced");
+    let run = waiting_run(&folder);
+    fs::remove_dir_all(&folder).unwrap();
+    finish(&folder, &[SECOND]);
+    let before = contents(&folder);
+
+    assert_eq!(prompt_ending(run).0, Some(1));
+    assert_eq!(contents(&folder), before);
+    finish(&folder, &[SECOND]);
+}
+
+#[test]
+fn a_run_whose_folder_is_renamed_finishes_there() {
+    let (folder, old) = (new_folder("renamed"), new_folder("renamed-old"));
+    let run = waiting_run(&folder);
+    fs::rename(&folder, &old).unwrap();
+    finish(&folder, &[SECOND]);
+    let before = contents(&folder);
+
+    assert_eq!(prompt_ending(run), (Some(0), String::new()));
+    assert_eq!(contents(&folder), before);
+    assert!(finish(&old, &[]).contains("at offsets [200, 200]"));
+}
+
+#[test]
+fn a_run_whose_link_is_repointed_finishes_where_it_started() {
+    let site = new_folder("repointed");
+    let [blue, green, current] = ["blue", "green", "current"].map(|name| site.join(name));
+    finish(&green, &[SECOND]);
+    let before = contents(&green);
+    fs::create_dir(&blue).unwrap();
+    symlink(&blue, &current).unwrap();
+
+    let run = waiting_run(&current);
+    fs::remove_file(&current).unwrap();
+    symlink(&green, &current).unwrap();
+
+    assert_eq!(prompt_ending(run), (Some(0), String::new()));
+    assert_eq!(contents(&green), before);
+    assert!(finish(&blue, &[]).contains("at offsets [200, 200]"));
 }

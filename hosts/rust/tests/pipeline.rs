@@ -285,12 +285,13 @@ fn crash_second(folder: &Path, fault: &str) {
     assert_eq!(ending(spawn(parcels(folder).args([SECOND, fault]))), (Some(9), String::new()));
 }
 
-/// Returns every file in a folder, with what it holds.
-fn contents(path: &Path) -> BTreeMap<PathBuf, Vec<u8>> {
+/// Returns a folder and everything in it, with what each file holds.
+fn contents(path: &Path) -> BTreeMap<PathBuf, Option<Vec<u8>>> {
     if path.is_file() {
-        return [(path.into(), fs::read(path).unwrap())].into();
+        return [(path.into(), Some(fs::read(path).unwrap()))].into();
     }
-    fs::read_dir(path).unwrap().flat_map(|entry| contents(&entry.unwrap().path())).collect()
+    let inside = fs::read_dir(path).unwrap().flat_map(|entry| contents(&entry.unwrap().path()));
+    inside.chain([(path.into(), None)]).collect()
 }
 
 #[test]
@@ -416,4 +417,113 @@ fn a_run_whose_link_is_repointed_finishes_where_it_started() {
     assert_eq!(prompt_ending(run), (Some(0), String::new()));
     assert_eq!(contents(&green), before);
     assert!(finish(&blue, &[]).contains("at offsets [200, 200]"));
+}
+
+/// Holds a run still while a test changes what's around it.
+fn while_stopped<T>(run: &Child, change: impl FnOnce() -> T) -> T {
+    let signal = |name: &str| {
+        let script = format!("kill -{name} {}", run.id());
+        assert!(Command::new("sh").args(["-c", &script]).status().unwrap().success());
+    };
+    signal("STOP");
+    let result = change();
+    signal("CONT");
+    result
+}
+
+/// Returns a site in which live/current leads, by two links, to the crashed folder blue/demo.
+fn linked_site(name: &str) -> PathBuf {
+    let site = new_folder(name);
+    let demo = crashed_folder(&format!("{name}/blue/demo"));
+    symlink(demo, site.join("blue/current")).unwrap();
+    symlink(site.join("blue"), site.join("live")).unwrap();
+    site
+}
+
+#[test]
+fn whatever_becomes_of_its_path_a_run_changes_no_other_folder() {
+    // A part of the path, and where the run's folder is once that has been renamed or removed.
+    let changes = [
+        ("live", Some("blue/demo")),
+        ("blue/current", Some("blue/demo")),
+        ("blue", Some("old/demo")),
+        ("blue/demo", Some("old")),
+        ("blue", None),
+        ("blue/demo", None),
+    ];
+    for (part, home) in changes {
+        for (millis, is_replaced) in [(0, true), (0, false), (27, true), (53, false), (80, true)] {
+            let case = format!("{part} after {millis} ms, to {home:?}, replaced: {is_replaced}");
+            let (site, spare) = (linked_site("site"), linked_site("spare"));
+            let path = site.join("live/current");
+            let mut run =
+                parcels(&path).stdout(Stdio::piped()).stderr(Stdio::piped()).spawn().unwrap();
+            BufReader::new(run.stdout.as_mut().unwrap()).lines().next();
+            thread::sleep(Duration::from_millis(millis));
+
+            let found = || path.exists().then(|| contents(&path));
+            let (had_finished, before) = while_stopped(&run, || {
+                let ledger = fs::read_to_string(path.join("ledger.txt")).unwrap();
+                fs::rename(site.join(part), site.join("old")).unwrap();
+                if home.is_none() {
+                    // A write that was already under way may spoil the first try.
+                    let remove = || fs::remove_dir_all(site.join("old"));
+                    remove().or_else(|_| remove()).unwrap();
+                }
+                if is_replaced {
+                    fs::rename(spare.join(part), site.join(part)).unwrap();
+                }
+                (ledger.lines().count() == 400, found())
+            });
+
+            let (code, complaint) = prompt_ending(run);
+            assert!(found() == before, "{case}: it changed another folder");
+            assert_eq!(site.join(part).exists(), is_replaced, "{case}");
+            match home {
+                Some(home) => {
+                    assert_eq!((code, &complaint[..]), (Some(0), ""), "{case}");
+                    assert!(finish(&site.join(home), &[]).contains("[200, 200]"), "{case}");
+                }
+                // Only on a very busy machine is the removal too late to stop it.
+                None => assert!(code == Some(1) || had_finished, "{case}: {code:?}"),
+            }
+        }
+    }
+}
+
+#[test]
+fn no_link_in_its_folder_leads_a_run_to_change_another() {
+    // The run abandons checkpoint 1, and saves 2. The other folder has 5, and an empty ledger.
+    let links = [
+        ("ledger.txt", "ledger.txt"),
+        ("ledger.txt", "absent.txt"),
+        ("1", "5"),
+        ("2", "5"),
+        ("2/count.draft", "5/count"),
+        ("2/manifest.draft", "5/manifest"),
+    ];
+    let try_link = |name: &str, target: &str, is_hard: bool, is_late: bool| {
+        let case = format!("linked-{name}-{target}-{is_hard}-{is_late}").replace('/', "-");
+        let (folder, other) = (new_folder(&case), crashed_folder(&format!("{case}-other")));
+        plant(&other.join("ledger.txt"), "");
+        let before = contents(&other);
+        let (link, target) = (folder.join(name), other.join(target));
+        if is_hard && !target.is_file() {
+            return;
+        }
+
+        let waiting = is_late.then(|| waiting_run(&folder));
+        fs::create_dir_all(link.parent().unwrap()).unwrap();
+        if is_hard { fs::hard_link(target, link) } else { symlink(target, link) }.unwrap();
+        prompt_ending(waiting.unwrap_or_else(|| spawn(&mut parcels(&folder))));
+        assert!(contents(&other) == before, "{case}: it changed another folder");
+    };
+
+    thread::scope(|scope| {
+        for (name, target) in links {
+            for (is_hard, is_late) in [(false, false), (false, true), (true, false), (true, true)] {
+                scope.spawn(move || try_link(name, target, is_hard, is_late));
+            }
+        }
+    });
 }

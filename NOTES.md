@@ -33,6 +33,7 @@
     of the run, is in every later manifest of that run, under that stage.
 16. With it off, a manifest gives each stage just the positions that it listed, and no call is slower
     for the setting being there.
+17. A run of the sample never changes a folder other than the one that it started in.
 
 ## Other rules
 - The library numbers the checkpoints, going on from the highest number in storage, or from 1.
@@ -87,5 +88,9 @@
   other names alone.
 - `missing-marker` loses a marker of checkpoint 1, or in the second version, of the run's first.
 - Only one run uses a folder at a time. Another is refused, and doesn't wait.
+- If its folder is renamed, or a link to it is repointed, a run finishes where it started. If the
+  folder is removed, the run stops with exit status 1, and doesn't create it again.
+- It writes through no link inside its folder, by rule 17. So it won't start, or go on committing, if
+  `ledger.txt` is a symbolic link or has a second hard link.
 - It won't start if the ledger lacks lines that the latest checkpoint can't restore, or has more than
   that checkpoint covers. It checks their number and size, and not their text.

@@ -152,6 +152,7 @@ impl Pipeline {
                 }
                 self.carry_out(action, self.counter)?;
             }
+            self.storage().check_present()?;
         }
         Ok(())
     }

@@ -419,6 +419,18 @@ fn a_run_whose_link_is_repointed_finishes_where_it_started() {
     assert!(finish(&blue, &[]).contains("at offsets [200, 200]"));
 }
 
+#[test]
+fn a_start_is_refused_if_the_ledger_is_a_link() {
+    let folder = crashed_folder("linked-ledger");
+    let (ledger, elsewhere) = (folder.join("ledger.txt"), new_folder("linked-ledger-backup"));
+    fs::create_dir(&elsewhere).unwrap();
+    fs::hard_link(&ledger, elsewhere.join("ledger.txt")).unwrap();
+    let before = contents(&folder);
+
+    assert_eq!(refusal(&folder), format!("{} is a link, or has another name\n", ledger.display()));
+    assert_eq!(contents(&folder), before);
+}
+
 /// Holds a run still while a test changes what's around it.
 fn while_stopped<T>(run: &Child, change: impl FnOnce() -> T) -> T {
     let signal = |name: &str| {

@@ -539,3 +539,33 @@ fn no_link_in_its_folder_leads_a_run_to_change_another() {
         }
     });
 }
+
+/// Returns the counter's snapshot in the latest complete checkpoint.
+fn latest_snapshot(folder: &Path, counter: &str) -> PathBuf {
+    let names = fs::read_dir(folder).unwrap().map(|entry| entry.unwrap().file_name());
+    let complete = names.filter(|name| folder.join(name).join("manifest").exists());
+    let latest = complete.map(|name| name.to_str().unwrap().parse::<u64>().unwrap()).max();
+    folder.join(latest.unwrap().to_string()).join(counter)
+}
+
+/// Expects a start to say that the snapshot is damaged, and to change nothing.
+fn expect_damaged(folder: &Path, args: &[&str], snapshot: &Path, bytes: &[u8]) {
+    fs::write(snapshot, bytes).unwrap();
+    let before = contents(folder);
+    let damaged = (Some(1), "the counter's snapshot is damaged\n".into());
+    assert_eq!(ending(spawn(parcels(folder).args(args))), damaged, "{}", bytes.escape_ascii());
+    assert!(contents(folder) == before, "{}", bytes.escape_ascii());
+}
+
+#[test]
+fn a_parcel_that_is_changed_in_a_snapshot_does_not_reach_the_ledger() {
+    let folder = new_folder("changed-parcel");
+    finish(&folder, &[]);
+    let snapshot = latest_snapshot(&folder, "count");
+    let written = fs::read_to_string(&snapshot).unwrap();
+
+    let changed = written.strip_suffix("-199\n").unwrap().to_owned() + "-198\n";
+    expect_damaged(&folder, &[], &snapshot, changed.as_bytes());
+    plant(&snapshot, &written);
+    finish(&folder, &[]);
+}

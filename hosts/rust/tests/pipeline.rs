@@ -569,3 +569,46 @@ fn a_parcel_that_is_changed_in_a_snapshot_does_not_reach_the_ledger() {
     plant(&snapshot, &written);
     finish(&folder, &[]);
 }
+
+/// Changes each byte of the latest snapshot in turn, and cuts it short at each. Then puts it back.
+fn damage_everywhere(folder: &Path, counter: &str, starts: &[&[&str]]) {
+    let snapshot = latest_snapshot(folder, counter);
+    let written = fs::read(&snapshot).unwrap();
+    for (at, &byte) in written.iter().enumerate() {
+        // A near miss, another case, a byte that isn't UTF-8, and two that the format gives meaning.
+        let others = [byte ^ 0x01, byte ^ 0x20, byte ^ 0x80, b'\n', b'0'];
+        let others = others.into_iter().filter(|&other| other != byte);
+        let changed = others.map(|other| [&written[..at], &[other], &written[at + 1..]].concat());
+        for (n, damaged) in changed.chain([written[..at].to_vec()]).enumerate() {
+            expect_damaged(folder, starts[(at + n) % starts.len()], &snapshot, &damaged);
+        }
+    }
+    fs::write(snapshot, written).unwrap();
+}
+
+#[test]
+fn any_damage_to_the_snapshot_of_a_finished_run_is_refused() {
+    let folder = new_folder("damage-finished");
+    finish(&folder, &[]);
+    damage_everywhere(&folder, "count", &[&[], &[SECOND]]);
+    finish(&folder, &[]);
+}
+
+#[test]
+fn any_damage_to_a_snapshot_that_was_never_committed_is_refused() {
+    for folder in [new_folder("damage-first"), crashed_folder("damage-later")] {
+        assert_eq!(ending(spawn(parcels(&folder).arg("crash-before-commit"))).0, Some(9));
+        damage_everywhere(&folder, "count", &[&[], &[SECOND]]);
+        finish(&folder, &[]);
+    }
+}
+
+#[test]
+fn any_damage_to_a_snapshot_of_the_second_version_is_refused() {
+    let folder = crashed_folder("damage-second");
+    crash_second(&folder, "crash-before-commit");
+    for _ in ["crashed", "finished"] {
+        damage_everywhere(&folder, "tally", &[&[SECOND]]);
+        finish(&folder, &[SECOND]);
+    }
+}

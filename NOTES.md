@@ -34,6 +34,7 @@
 16. With it off, a manifest gives each stage just the positions that it listed, and no call is slower
     for the setting being there.
 17. A run of the sample never changes a folder other than the one that it started in.
+18. One changed byte in a snapshot that the sample now writes never reaches the ledger.
 
 ## Other rules
 - The library numbers the checkpoints, going on from the highest number in storage, or from 1.

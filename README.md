@@ -203,6 +203,12 @@ with any of the faults, and the ledger goes on to 600:
     cargo run --manifest-path hosts/rust/Cargo.toml -- tmp/demo --second-version crash-before-manifest
     cargo run --manifest-path hosts/rust/Cargo.toml -- tmp/demo --second-version
 
+The counter's snapshot begins with its size and a CRC-32. If any one byte of it is changed, or it's
+cut short, a start from it says that it's damaged, exits with 1 and changes nothing. Snapshots that
+earlier releases of the sample wrote still load, but they're unchecked, so a changed digit in one can
+reach the ledger. The text of the ledger's earlier lines is unchecked too. Those releases can't read
+the new snapshots.
+
 `test/hosts.sh` builds the crate and runs the Rust tests.
 
 ## What's proved

@@ -5,16 +5,18 @@
 mod hub;
 mod stages;
 mod storage;
+mod tally;
 mod version;
 
 use hub::{Hub, COORDINATOR};
-use stages::{first_offset, run_counter, run_depot, Tally, PARCELS_PER_DEPOT};
+use stages::{first_offset, run_counter, run_depot, PARCELS_PER_DEPOT};
 use std::sync::mpsc::{channel, Receiver};
 use std::sync::{Mutex, MutexGuard};
 use std::time::{Duration, Instant};
 use std::{env, panic, process, thread};
 use stet_aligner::{start_with_plan, stet::Error, Action, Event, Input, Refusal, Settings};
 use storage::Storage;
+use tally::Tally;
 use version::Version;
 
 type Result<T> = std::result::Result<T, Box<dyn std::error::Error>>;

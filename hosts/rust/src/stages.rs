@@ -1,5 +1,6 @@
 //! The depots and the counter, each of which runs on a thread of its own.
 
+use crate::tally::Tally;
 use crate::{Fault, Pipeline, Result};
 use std::sync::mpsc::{Receiver, RecvTimeoutError, Sender};
 use std::time::Duration;
@@ -62,27 +63,6 @@ pub fn run_depot(
                 has_ended = true;
             }
         }
-    }
-}
-
-/// The counter's state, with the ledger lines that it's holding back.
-#[derive(Default)]
-pub struct Tally {
-    pub count: u64,
-    pub ledger_offset: u64,
-    pub held: String,
-}
-
-impl Tally {
-    fn encode(&self) -> String {
-        format!("{}\n{}\n{}", self.count, self.ledger_offset, self.held)
-    }
-
-    pub fn decode(text: &str) -> Result<Tally> {
-        let [count, offset, held] = text.splitn(3, '\n').collect::<Vec<_>>()[..] else {
-            return Err("the counter's snapshot is damaged".into());
-        };
-        Ok(Tally { count: count.parse()?, ledger_offset: offset.parse()?, held: held.into() })
     }
 }
 

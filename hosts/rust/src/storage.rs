@@ -63,8 +63,8 @@ impl Storage {
         Ok(stored)
     }
 
-    pub fn read(&self, checkpoint: u64, name: &str) -> Result<String> {
-        Ok(fs::read_to_string(folder_of(checkpoint).join(name))?)
+    pub fn read(&self, checkpoint: u64, name: &str) -> Result<Vec<u8>> {
+        Ok(fs::read(folder_of(checkpoint).join(name))?)
     }
 
     /// Writes a file durably. A crash leaves all of it or none.

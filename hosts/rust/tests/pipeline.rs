@@ -612,3 +612,28 @@ fn any_damage_to_a_snapshot_of_the_second_version_is_refused() {
         finish(&folder, &[SECOND]);
     }
 }
+
+#[test]
+fn both_versions_go_on_from_a_folder_whose_snapshot_has_no_checksum() {
+    let line = |n: u64| format!("{} {}-{}\n", n + 1, ["north", "south"][n as usize % 2], n / 2);
+    let whole: String = (0..400).map(line).collect();
+    let first = r#"{"manifest":{"checkpoint":1,"positions":{"count":[],"north":[{"partition":"scans","offset":0}],"south":[{"partition":"scans","offset":0}]}},"crc32":"a965b365"}"#;
+    let last = r#"{"manifest":{"checkpoint":10,"positions":{"count":[],"north":[{"partition":"scans","offset":200}],"south":[{"partition":"scans","offset":200}]}},"crc32":"f14fa156"}"#;
+    let last_count = "400\n5244\n399 north-199\n400 south-199\n";
+
+    // What the earlier sample left after each of its three crashes, and when it had finished.
+    let folders: [&[(&str, &str)]; 4] = [
+        &[("1/count", "0\n0\n")],
+        &[("1/count", "0\n0\n"), ("1/manifest", first)],
+        &[("1/count", "0\n0\n"), ("1/manifest", first), ("ledger.txt", "")],
+        &[("10/count", last_count), ("10/manifest", last), ("ledger.txt", &whole)],
+    ];
+    for files in folders {
+        let folder = new_folder("unchecked");
+        for (name, text) in files {
+            plant(&folder.join(name), text);
+        }
+        finish(&folder, &[]);
+        finish(&folder, &[SECOND]);
+    }
+}

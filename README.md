@@ -63,7 +63,7 @@ fn main() -> Result<(), Box<dyn std::error::Error>> {
 |-|-|
 | `Pause`, `Resume` | Stops reading that input, or starts again. |
 | `Save` | Before the stage's next record, captures its state, positions and uncommitted output, and sends the marker on each output that's still open. The writing can go on in the background. |
-| `StoreManifest` | Stores it atomically. If that fails, tries again or restarts. |
+| `StoreManifest` | Stores it atomically. If that fails, tries again. It may restart instead only once every write of a manifest has landed or never can. |
 | `Commit` | Releases all output from before that marker. This has to be safe to repeat. |
 | `Abandoned` | Logs the reason, and keeps holding its output for a later commit. |
 | `Delete` | Removes that checkpoint's manifest and then its snapshots, if they exist. |
@@ -75,6 +75,13 @@ streams and any output from after the latest complete checkpoint, and call `star
 background writes have to be over too, since the new run may reuse an abandoned checkpoint's number.
 To avoid that reuse, durably record each new number before any stage gets its `Save`, in a place that
 `Delete` leaves alone, and list the highest in `Stored.checkpoints` when you restart.
+
+**A write that timed out may still land, so a pipeline may restart only once every write of a manifest
+has landed or never can.** Otherwise it can lose its last usable checkpoint. Say that the write of
+13's manifest times out, and the pipeline restarts. It's told `Delete(13)`, and removes 13's
+snapshots. Then the write lands. The next start answers `Commit(13)`, and with `keep` at 1,
+`Delete(12)`. So 13 has no state or held output to resume from, and 12 is gone. A start can't know
+this, and recording the numbers is no substitute, since no number was reused.
 
 Take `now` from a clock that never goes back, such as `Instant`, or pauses can outlast the timeout.
 
@@ -258,7 +265,8 @@ These hold for any stages, any plan and any events, in any order. The claims are
 The proofs stop at the actions that one run returns, and assume that memory doesn't run out. They
 don't cover the Rust binding or the sample pipeline. The library believes what it's told: it can't
 know that a snapshot is really durable, that a stage listed every position that it should have, that
-a restart was given all that's in storage, or that the pipeline did as it said.
+a restart was given all that's in storage, that no write of a manifest is still to land, or that the
+pipeline did as it said.
 
 ## What's checked at run time
 A timeout has to be positive, `keep` from 1 to 2^56, and any time within about 36,000 years. Any

@@ -120,7 +120,8 @@ pub data Start {
 }
 
 // Starts a run of a pipeline, either for the first time or after a crash. Any earlier run has to
-// have stopped before its storage is listed, and its streams have to be emptied.
+// have stopped before its storage is listed, and its streams have to be emptied. Each write of a
+// manifest has to have landed by then, or never be able to.
 export fn start(stages: [Stage], settings: Settings, stored: Stored) -> Start
     fails BadPipeline | CannotResume {
   claim if succeeds {

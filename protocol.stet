@@ -32,7 +32,11 @@ pub type Action =
   // Before the stage handles another record, capture its state and send the marker to each
   // output that it hasn't ended. A stage that has finished its work still has to save.
   | save(stage: Text, checkpoint: Checkpoint)
-  // Store this atomically where a restart will find it, and keep trying until that works.
+  // Store this atomically where a restart will find it, and keep trying until that works. A write
+  // that timed out may still land, so the pipeline may restart only once every write of a manifest
+  // has landed or never can. Otherwise the restart deletes this checkpoint's snapshots, and when
+  // the write lands, the next one resumes from it without them, and may delete the last usable
+  // checkpoint. Recording the checkpoints' numbers is no substitute.
   | store_manifest(Manifest)
   // Release all output that came before this checkpoint's marker and hasn't been released yet.
   | commit(Checkpoint)

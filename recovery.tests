@@ -108,3 +108,36 @@ test "manifests that differ only in their versions conflict" {
   manifests = [manifest_of(2), Manifest { ..manifest_of(2), version: 1 }]
   expect restart(manifests) fails :conflicting_manifests(2)
 }
+
+test "a manifest whose write timed out is tried again, or has its fate settled before a restart" {
+  depots = [
+    Stage { name: "north", inputs: [] },
+    Stage { name: "south", inputs: [] },
+    Stage { name: "count", inputs: ["north", "south"] },
+  ]
+  positions: Map<Text, List<Position>> = Map.of_pairs([
+    ("north", [Position { partition: "d2", offset: 900 }]),
+    ("south", [Position { partition: "d3", offset: 50 }]),
+    ("count", []),
+  ])
+  twelve = Manifest { checkpoint: 12, positions }
+  thirteen = Manifest { checkpoint: 13, positions }
+  settings = Settings { timeout: 10s }
+
+  var aligner = start(depots, settings, Stored { manifests: [twelve], checkpoints: [12] }).aligner
+  _ = aligner.report(:begin(0s))
+  for from in ["north", "south"] {
+    _ = aligner.report(:saved(from, 13, positions[from]))
+    _ = aligner.report(:marker_arrived(Input { stage: "count", from }, 13))
+  }
+
+  expect aligner.report(:saved("count", 13, [])) == [:store_manifest(thirteen)]
+  expect aligner.report(:tick(1h)) == []
+  expect aligner.report(:manifest_stored(13)) == [:commit(13), :delete(12)]
+
+  // These two starts disagree, so a write mustn't land between them.
+  never_lands = Stored { manifests: [twelve], checkpoints: [12, 13] }
+  expect start(depots, settings, never_lands).actions == [:commit(12), :delete(13)]
+  landed = Stored { ..never_lands, manifests: [twelve, thirteen] }
+  expect start(depots, settings, landed).actions == [:commit(13), :delete(12)]
+}

@@ -134,6 +134,20 @@ test "a plan applies only to the version before its own, and versions don't wrap
   expect deploy(old_stages, bad, [twelve(version: same)], same).actions == [:commit(12)]
 }
 
+test "a plan of version 0 is refused if it has changes, which could never be made" {
+  swaps: List<Change> = [:rename("north", "south"), :rename("south", "north")]
+  expect deploy(old_stages, swaps, [twelve([d2])], version: 0) fails :bad_change(0)
+  expect deploy(old_stages, swaps, [], version: 0) fails :bad_change(0)
+  expect deploy(new_stages, expansion, version: 0) fails :bad_change(0)
+
+  expect deploy([], swaps, [], version: 0) fails :no_stages
+  expect deploy(old_stages, swaps, [twelve(), twelve([d2])], 0) fails :conflicting_manifests(12)
+  expect deploy(old_stages, swaps, [twelve([d2], version: 1)], 0) fails :wrong_version(1)
+
+  expect deploy(old_stages, [], [twelve([d2])], version: 0).assignments["north"].positions == [d2]
+  expect deploy(old_stages, swaps, [twelve([d2])]).assignments["north"].positions == [d3]
+}
+
 test "a plan that's ignored excuses no stage" {
   applied: List<Manifest> = [twelve(version: 1)]
   expect deploy(new_stages, expansion, applied) fails :stage_added("east")

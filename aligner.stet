@@ -227,6 +227,11 @@ export fn start_with_plan(stages: [Stage], settings: Settings, stored: Stored, p
     are_as_stored(result.assignments, manifest)
   }
 
+  // It accepts no plan whose changes would be ignored whatever storage held.
+  claim if succeeds and plan is some(given) {
+    any version: Version { applying(plan, version) == given.changes }
+  }
+
   // It goes on from that checkpoint, with no other under way.
   claim if succeeds {
     result.aligner.latest_complete() == result.resume_from?.checkpoint

@@ -72,6 +72,8 @@ fn Model.start(edit self, plan: Plan?) -> Map<Text, Assignment> fails CannotResu
     }
   }
 
+  if plan is some(Plan { version: 0, changes: [_, ..] }) { fail :bad_change(0) }
+
   stored = @manifest.positions.keys()
   for stage in @stages {
     has_snapshot = stored.any(from => @snapshot_fate(from) == :given(stage))
@@ -198,6 +200,23 @@ fn compare(edit rng: random.Rng) -> Answer {
 test "every answer to a plan agrees with a plain model" (seed: u64) {
   var rng = random.new(seed)
   for _ in 0..50 { _ = compare(edit rng) }
+}
+
+test "with no manifest, only a plan that could never apply is refused" (changes: List<Change>) {
+  plan = Plan { version: each(0, 1, 2, u64.max_value()), changes }
+  pipeline = [Stage { name: "a", inputs: [] }]
+  stored = Stored { checkpoints: each([], [12]) }
+  actual = Answer.started(
+    start_with_plan(pipeline, Settings { timeout: 1s }, stored, plan).assignments
+  ) catch CannotResume(reason) {
+    :refused(reason)
+  }
+
+  if plan.version == 0 and not changes.is_empty() {
+    expect actual == :refused(:bad_change(0))
+  } else {
+    expect actual == :started(Map.of_pairs([("a", Assignment {})]))
+  }
 }
 
 test "the random plans get every kind of answer" {

@@ -35,6 +35,7 @@
     for the setting being there.
 17. A run of the sample never changes a folder other than the one that it started in.
 18. One changed byte in a snapshot that the sample now writes never reaches the ledger.
+19. A start never succeeds with a plan of version 0 that has changes.
 
 ## Other rules
 - The library numbers the checkpoints, going on from the highest number in storage, or from 1.
@@ -80,7 +81,7 @@
   comes later, or is bad too.
 - A stage may be renamed to its own name, and a position moved to where it would have gone anyway.
 - A `Move` doesn't stand in for an `Add`, and a stage that's removed but still in the pipeline needs one.
-- Versions don't wrap, so a plan of version 0 never applies.
+- Versions don't wrap, so a plan of version 0 doesn't follow a manifest of the highest version.
 - A manifest that has a version other than 0, but no checksum, is refused as damaged.
 
 ## The sample pipeline

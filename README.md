@@ -163,6 +163,8 @@ the same name, and any other position goes with its snapshot.
   only if the latest manifest's version is one less, and are ignored, unchecked, if it's the same or
   there's no manifest. With no plan, a run keeps the version that it resumed from, or 0. So the first
   plan is version 1, and each has to complete a checkpoint before you deploy the next.
+- **A plan of version 0 can't have changes,** since they could never apply. If it has any, the start
+  is refused as `BadChange(0)`, even when there's no manifest.
 - **You can go back until a new checkpoint completes,** since nothing is rewritten.
 - **With no plan, a start compares only the stages' names.** So the old pipeline can still start after
   a plan that kept every name, such as a swap, has completed a checkpoint. To have that start refused,
@@ -173,7 +175,7 @@ After a bad pipeline and conflicting manifests, the refusals come in this order:
 | Refusal | Why |
 |-|-|
 | `WrongVersion` | The latest manifest has this version, which is neither the plan's nor one less. |
-| `BadChange` | The change at this index, from 0, is the first that names a stage or partition that isn't there, decides what an earlier one did, or adds a stage that gets a snapshot. |
+| `BadChange` | The change at this index, from 0, is the first that names a stage or partition that isn't there, decides what an earlier one did, or adds a stage that gets a snapshot. It's 0 for a plan of version 0 that has any change. |
 | `StageAdded` | This stage has neither a snapshot nor an `Add`. |
 | `StageRemoved` | This snapshot has nowhere to go, and no `Remove`. |
 | `PositionLost` | A removed stage's position is neither moved nor retired. |
@@ -255,7 +257,8 @@ These hold for any stages, any plan and any events, in any order. The claims are
   sends it, in the order given above, or nothing if there's no manifest.
 - **Versions.** Every manifest of a run has its plan's version. With no plan, it has the version that
   the run resumed from, or 0. A plan's changes never apply to a manifest of the plan's own version:
-  each stage gets its own snapshot and positions.
+  each stage gets its own snapshot and positions. A start never succeeds with a plan of version 0
+  that has changes.
 - **Manifests.** Whatever `encode` writes, `decode` reads back the same. If any one byte of it is
   changed, `decode` refuses it.
 - **Refusing.** An event is refused only for a listed reason, such as naming an unknown stage or input,

@@ -7,7 +7,7 @@ import ./assignment {
 }
 import ./carry { Carry, offset_in }
 import ./manifest { Manifest, Position, Version, first_repeat, has_distinct_partitions }
-import ./plan { Plan, applying, changes_due }
+import ./plan { Plan, applying, changes_due, has_changes_at_zero }
 import ./protocol { Action, Checkpoint, Event, Refusal }
 import ./recovery { CannotResume, Stored }
 import ./retention { KeepCount, Retention }
@@ -158,9 +158,14 @@ export fn start_with_plan(stages: [Stage], settings: Settings, stored: Stored, p
     result.aligner.timeout == settings.timeout and result.aligner.retention.limit == settings.keep
   }
 
-  // It fails only for a fault that the stages have, or a latest manifest that can't be used.
+  // It fails only for a fault that the stages or the plan have, or a latest manifest that can't be
+  // used.
   claim if fails BadPipeline(fault) { fault.is_true_of(stages) }
-  claim if fails CannotResume(reason) {
+  claim if fails CannotResume(reason) and stored.manifests.is_empty() {
+    reason == :bad_change(0) and has_changes_at_zero(plan)
+  }
+
+  claim if fails CannotResume(reason) and not stored.manifests.is_empty() {
     any manifest in stored.manifests {
       stored.resumes_from(manifest) and every topology: Topology {
         if topology.matches(stages) { stored.has_fault(reason, manifest, topology, plan) }
@@ -228,6 +233,7 @@ export fn start_with_plan(stages: [Stage], settings: Settings, stored: Stored, p
   }
 
   // It accepts no plan whose changes would be ignored whatever storage held.
+  claim if succeeds { not has_changes_at_zero(plan) }
   claim if succeeds and plan is some(given) {
     any version: Version { applying(plan, version) == given.changes }
   }
@@ -273,8 +279,13 @@ export fn start_with_plan(stages: [Stage], settings: Settings, stored: Stored, p
 
   topology = Topology(stages)
   resume_from = stored.resume_point()
+  changes = changes_due(plan, resume_from?.version)
+  prove if plan is some(given) {
+    applying(plan, given.version.saturating_sub(1)) == given.changes
+  }
+
   assignments = match resume_from {
-    some(manifest) => assign(manifest, topology, changes_due(plan, manifest.version))
+    some(manifest) => assign(manifest, topology, changes)
     none => empty_assignments(topology)
   }
 

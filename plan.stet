@@ -5,6 +5,7 @@ import ./recovery { CannotResume }
 import ./topology { Topology }
 
 // It can stay in the deployed configuration, since it only applies to the version before its own.
+// There's none before 0, so a plan of version 0 is refused unless it has no changes.
 pub data Plan {
   version: Version,
   // These take effect together, so stages can swap names. Any other snapshot goes to the stage of
@@ -25,16 +26,31 @@ pub type Change =
   // No stage gets the position of `from` in this partition.
   | retire(from: Text, partition: Text)
 
-// Returns the changes that are still to be made to a checkpoint of this version.
-pub fn changes_due(plan: Plan?, version: Version) -> [Change] fails CannotResume {
-  claim fails == has_wrong_version(plan, version)
-  claim if fails reason { reason == :wrong_version(version) }
-  claim if succeeds { result == applying(plan, version) }
+// Returns the changes that are still to be made to the latest checkpoint, which has this version,
+// if there is one.
+pub fn changes_due(plan: Plan?, latest: Version?) -> [Change] fails CannotResume {
+  claim if latest is some(version) and has_wrong_version(plan, version) {
+    fails :wrong_version(version)
+  } else if has_changes_at_zero(plan) {
+    fails :bad_change(0)
+  } else {
+    succeeds
+  }
+
+  claim if succeeds and latest is some(version) { result == applying(plan, version) }
 
   given = plan else return []
-  if version == given.version { return [] }
-  if version.checked_add(1) != given.version { fail :wrong_version(version) }
-  given.changes
+  if latest is some(version) and version != given.version {
+    if version.checked_add(1) != given.version { fail :wrong_version(version) }
+    return given.changes
+  }
+
+  if given.version == 0 and not given.changes.is_empty() { fail :bad_change(0) }
+  []
+}
+
+pub spec fn has_changes_at_zero(plan: Plan?) -> Bool {
+  plan is some(given) and given.version == 0 and given.changes.size > 0
 }
 
 pub spec fn has_wrong_version(plan: Plan?, version: Version) -> Bool {

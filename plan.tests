@@ -130,7 +130,8 @@ test "a plan applies only to the version before its own, and versions don't wrap
   }
 
   expect deploy(old_stages, bad, [twelve(version: last - 1)], last) fails :bad_change(0)
-  same = each(0, 1, last)
+  expect deploy(old_stages, bad, [twelve(version: 0)], 0) fails :bad_change(0)
+  same = each(1, last)
   expect deploy(old_stages, bad, [twelve(version: same)], same).actions == [:commit(12)]
 }
 

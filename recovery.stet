@@ -2,7 +2,7 @@
 
 import ./faults { is_fault }
 import ./manifest { Manifest, Version }
-import ./plan { Plan, applying, has_wrong_version }
+import ./plan { Plan, applying, has_changes_at_zero, has_wrong_version }
 import ./protocol { Checkpoint }
 import ./retention { is_ascending }
 import ./topology { Topology }
@@ -25,6 +25,7 @@ pub type CannotResume =
   // The latest checkpoint has this version, which is neither the plan's nor the one before.
   | wrong_version(Version)
   // The change at this index, from 0, names something that isn't there, or goes against another.
+  // Or it's the first change of a plan of version 0, which could never apply.
   | bad_change(Size)
   // The plan removes this stage, and neither moves nor retires its position in this partition.
   | position_lost(stage: Text, partition: Text)
@@ -90,6 +91,7 @@ pub spec fn Stored.has_fault(
     :conflicting_manifests(checkpoint) =>
       checkpoint == manifest.checkpoint and @contradicts(manifest)
     :wrong_version(version) => version == manifest.version and has_wrong_version(plan, version)
+    :bad_change(0) if has_changes_at_zero(plan) => not has_wrong_version(plan, manifest.version)
     else => is_fault(reason, manifest, topology, applying(plan, manifest.version))
   }
 }

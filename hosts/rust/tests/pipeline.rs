@@ -1,7 +1,9 @@
 //! Runs the built pipeline, whose threads share one aligner, on real files.
 
 use std::collections::BTreeMap;
+use std::ffi::OsStr;
 use std::io::{BufRead, BufReader};
+use std::os::unix::ffi::OsStrExt;
 use std::os::unix::fs::symlink;
 use std::path::{Path, PathBuf};
 use std::process::{Child, Command, Stdio};
@@ -635,5 +637,23 @@ fn both_versions_go_on_from_a_folder_whose_snapshot_has_no_checksum() {
         }
         finish(&folder, &[]);
         finish(&folder, &[SECOND]);
+    }
+}
+
+#[test]
+fn a_folder_whose_name_is_not_utf8_is_like_any_other() {
+    let folder = new_folder("latin-1").join(OsStr::from_bytes(b"d\xe9p\xf4t"));
+    finish(&folder, &[]);
+    finish(&folder, &[SECOND]);
+    assert_eq!(fs::read_dir(folder.parent().unwrap()).unwrap().count(), 1);
+}
+
+#[test]
+fn an_unknown_fault_gets_the_usage_message_even_if_its_name_is_not_utf8() {
+    let folder = new_folder("unknown-fault");
+    for fault in [&b"unknown"[..], b"\xe9", b"missing-marker\xe9"] {
+        let (code, complaint) = ending(spawn(parcels(&folder).arg(OsStr::from_bytes(fault))));
+        assert!(complaint.starts_with("usage: parcels FOLDER"), "{complaint}");
+        assert_eq!((code, folder.exists()), (Some(1), false));
     }
 }

@@ -10,6 +10,7 @@ mod version;
 
 use hub::{Hub, COORDINATOR};
 use stages::{first_offset, run_counter, run_depot, PARCELS_PER_DEPOT};
+use std::ffi::OsStr;
 use std::sync::mpsc::{channel, Receiver};
 use std::sync::{Mutex, MutexGuard};
 use std::time::{Duration, Instant};
@@ -37,12 +38,12 @@ enum Fault {
 }
 
 impl Fault {
-    fn parse(name: &str) -> Result<Fault> {
-        match name {
-            "crash-before-manifest" => Ok(Fault::CrashBeforeManifest),
-            "crash-before-commit" => Ok(Fault::CrashBeforeCommit),
-            "crash-after-commit" => Ok(Fault::CrashAfterCommit),
-            "missing-marker" => Ok(Fault::MissingMarker),
+    fn parse(name: &OsStr) -> Result<Fault> {
+        match name.to_str() {
+            Some("crash-before-manifest") => Ok(Fault::CrashBeforeManifest),
+            Some("crash-before-commit") => Ok(Fault::CrashBeforeCommit),
+            Some("crash-after-commit") => Ok(Fault::CrashAfterCommit),
+            Some("missing-marker") => Ok(Fault::MissingMarker),
             _ => Err(USAGE.into()),
         }
     }
@@ -62,7 +63,7 @@ fn main() {
     panic::set_hook(Box::new(|panic| exit_on_error(Err(panic.to_string().into()))));
 
     let (options, args): (Vec<_>, Vec<_>) =
-        env::args().skip(1).partition(|arg| arg == "--second-version");
+        env::args_os().skip(1).partition(|arg| arg == "--second-version");
     let version = if options.is_empty() { Version::First } else { Version::Second };
     exit_on_error(match &args[..] {
         [folder] => run(folder, version, None),
@@ -78,7 +79,7 @@ fn exit_on_error(result: Result<()>) {
     }
 }
 
-fn run(folder: &str, version: Version, fault: Option<Fault>) -> Result<()> {
+fn run(folder: &OsStr, version: Version, fault: Option<Fault>) -> Result<()> {
     let (depots, counter) = (version.depots(), version.counter());
     let storage = Storage::open(folder.into())?;
     // Either version may have to clear away what the other left.

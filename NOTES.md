@@ -1,14 +1,7 @@
 # Notes
 
 ## Open questions
-1. **Should an offset that was listed for an abandoned checkpoint be carried?** The ticket for
-   `carry_positions` lets a stage leave out an offset that hasn't changed since it last listed it, but
-   fills it in from the latest complete checkpoint. Say d2 is 900 in 12, `north` lists d2=950 for 13,
-   13 is abandoned, and `north` leaves d2 out of 14. Then 14 would say 900, and a restart would count
-   50 parcels twice, against rule 6. So for now it's carried, and 14 says 950.
-2. **What should be carried if a stage was given two offsets for one partition,** as an old manifest
-   can do? Both would break rule 11, and either might break rule 6. So for now the stage has to list
-   that partition.
+None.
 
 ## Rules that must always hold
 1. A stage saves only after the same marker has arrived on all its live inputs.

@@ -279,6 +279,10 @@ other value, such as `Duration::MAX`, gets `Error::Call`.
 - That every parcel is committed exactly once. That's tested on random simulated pipelines with
   delays, failed saves and crashes, and by killing the Rust pipeline. Across a deploy, it's tested
   only on the Rust pipeline.
+- That a run of the sample changes no folder but its own. Each part of its path is renamed, removed or
+  repointed while it runs, and links are planted in its folder. It looks for a link just before it
+  writes, so that guards against accidents, and not against someone who races it.
+- That the sample refuses a snapshot that has one byte changed or is cut short, and loads an old one.
 - The rest of each answer: the order of its actions, that there are no extra ones, and the reason in
   `Abandoned`. Answers to random events are compared with [a plain model](tests/model.tests).
 - The order of the positions that a stage left out, and which partition is named when it has to list

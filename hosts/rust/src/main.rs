@@ -148,6 +148,7 @@ impl Pipeline {
             }
 
             thread::sleep(INTERVAL);
+            self.storage().check_present()?;
             for action in chores.try_iter() {
                 if let Action::StoreManifest(manifest) = &action {
                     let mut positions = manifest.positions.values().flatten();
@@ -155,9 +156,8 @@ impl Pipeline {
                 }
                 self.carry_out(action, self.counter)?;
             }
-            self.storage().check_present()?;
         }
-        Ok(())
+        self.storage().check_present()
     }
 
     /// A commit reads `snapshot`, which is the name that the counter had at that checkpoint.

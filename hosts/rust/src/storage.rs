@@ -11,14 +11,14 @@ use stet_aligner::{Manifest, Stage, Stored};
 const WRONG_LEDGER: &str = "ledger.txt doesn't match the latest checkpoint";
 
 pub struct Storage {
-    /// What the run's folder was called. It's only for messages, since it may lead elsewhere by now.
+    /// What the run's folder was called. It's only for messages, as it may now lead elsewhere.
     label: String,
     /// Its lock keeps other runs out. The system releases that however this one ends.
     root: File,
 }
 
 impl Storage {
-    /// Makes this folder the process's working directory, which follows the folder and not its name.
+    /// Makes this the process's working directory, which follows the folder and not its name.
     /// Every other path here is relative to that, so a process can have only one Storage.
     pub fn open(path: PathBuf) -> Result<Storage> {
         fs::create_dir_all(&path)?;

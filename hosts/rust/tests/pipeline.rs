@@ -577,7 +577,7 @@ fn damage_everywhere(folder: &Path, counter: &str, starts: &[&[&str]]) {
     let snapshot = latest_snapshot(folder, counter);
     let written = fs::read(&snapshot).unwrap();
     for (at, &byte) in written.iter().enumerate() {
-        // A near miss, another case, a byte that isn't UTF-8, and two that the format gives meaning.
+        // A near miss, another case, a byte that isn't UTF-8, a line's end and a digit.
         let others = [byte ^ 0x01, byte ^ 0x20, byte ^ 0x80, b'\n', b'0'];
         let others = others.into_iter().filter(|&other| other != byte);
         let changed = others.map(|other| [&written[..at], &[other], &written[at + 1..]].concat());

@@ -4,31 +4,28 @@
 None.
 
 ## Rules that must always hold
-1. A stage saves only after the same marker has arrived on all its live inputs.
-2. Output is committed only for a checkpoint that every stage of its run has saved, and that a restart
+1. A stage saves only after the same marker has arrived on all its live inputs. An input whose marker
+   came early stays paused until the stage saves or the checkpoint is abandoned.
+2. In a run, a stage is told to save a checkpoint at most once.
+3. Output is committed only for a checkpoint that every stage of its run has saved, and that a restart
    would find.
-3. Abandoning a checkpoint resumes every paused input.
-4. The latest complete checkpoint is never deleted, nor any other of the latest `keep`.
-5. An input whose marker came early stays paused until its stage saves or the checkpoint is abandoned.
-6. A restart resumes from the latest complete checkpoint, so no parcel is lost or counted twice.
-7. In a run, a stage is told to save a checkpoint at most once.
-8. An event that names an unknown stage or input is refused, and a refused event changes nothing.
-9. A manifest that `encode` writes never reads back as a different one because one byte changed or it
-   was cut short.
-10. Every manifest that an earlier release wrote still reads back the same.
-11. No manifest that a run hands out gives a stage two positions for one partition.
-12. Each snapshot and each position of the latest checkpoint goes to exactly one stage, unaltered,
+4. Abandoning a checkpoint resumes every paused input.
+5. The latest complete checkpoint is never deleted, nor any other of the latest `keep`.
+6. A restart resumes from the latest complete checkpoint, so no parcel is lost or counted twice. It
+   never falls back to an older one, which would repeat committed output.
+7. An event that names an unknown stage or input is refused, and a refused event changes nothing.
+8. No manifest that a run hands out gives a stage two positions for one partition.
+9. With `carry_positions` on, a partition that a stage has at the start, or in a complete checkpoint
+   of the run, is in every later manifest of that run, under that stage.
+10. Each snapshot and each position of the latest checkpoint goes to exactly one stage, unaltered,
     unless the plan removes that snapshot or retires that position.
-13. A plan's changes never apply to a checkpoint that was taken under that plan.
-14. With no plan, a restart resumes exactly when the latest manifest has just the pipeline's stages,
-    and no other contradicts it.
-15. With `carry_positions` on, a partition that a stage has at the start, or in a complete checkpoint
-    of the run, is in every later manifest of that run, under that stage.
-16. With it off, a manifest gives each stage just the positions that it listed, and no call is slower
-    for the setting being there.
-17. A run of the sample never changes a folder other than the one that it started in.
-18. One changed byte in a snapshot that the sample now writes never reaches the ledger.
-19. A start never succeeds with a plan of version 0 that has changes.
+11. A plan's changes never apply to a checkpoint that was taken under that plan.
+12. A start never succeeds with a plan of version 0 that has changes.
+13. A manifest that `encode` writes never reads back as a different one because one byte changed or it
+    was cut short.
+14. Every manifest that any release wrote reads back the same.
+15. A run of the sample never changes a folder other than the one that it started in.
+16. One changed byte in a snapshot that the sample writes never reaches the ledger.
 
 ## Other rules
 - The library numbers the checkpoints, going on from the highest number in storage, or from 1.
@@ -47,24 +44,22 @@ None.
 - A marker or a snapshot from a stage that wasn't told to save the current checkpoint is refused, and
   so is a marker on an input that has ended.
 - A restart makes every input live again, so a source that had finished ends its streams again.
-- A restart never falls back to an older manifest, which would repeat committed output. Only the
-  stages' names are compared, so the streams between them may change without a plan.
-- Positions come back as they were reported. Any stage may have some, and a source needn't.
+- A restart compares only the stages' names, so the streams between them may change without a plan.
+- Any stage may have positions, and a source needn't. Partitions' names are compared exactly, and two
+  stages may use the same one.
 - A `Saved` that would count as its stage's snapshot is refused as `RepeatedPartition` if it lists a
-  partition twice, even at one offset. That names the one whose second mention comes first. The stage
-  may report again before the deadline. Every other answer to a `Saved` takes priority over this one.
-- Partitions' names are compared exactly, and two stages may use the same one.
-- A stored manifest that repeats a partition still decodes, and a restart returns both positions.
-  A plan moves or retires them together, and they don't clash with each other.
+  partition twice, even at one offset, or leaves out one that's carried with different offsets. That
+  names the listed one whose second mention comes first, or else the first of those left out, in the
+  order that the stage had them. Every other answer to a `Saved` takes priority. A repeat is accepted
+  in a stored manifest, whose restart returns both positions, and in a `Saved` for a checkpoint that's
+  over. The two are carried as one if their offsets are the same. A plan moves or retires them
+  together, and they don't clash with each other.
 
 ## Carrying positions
 - A `Saved` for a checkpoint that never completes changes offsets, but not their order. A partition
   that's new in it goes after the others.
 - A `Saved` that comes after its checkpoint was abandoned counts too, unless one from that stage was
   already accepted for that checkpoint or a later one, or an earlier run began it.
-- Two positions for one partition, from the start or from such a late `Saved`, are carried as one if
-  their offsets are the same. If a stage leaves out several whose offsets differ, `RepeatedPartition`
-  names the first in the order that it had them, after any repeat in its own list.
 
 ## Plans
 - Of several faults, `StageAdded` names the first in the pipeline's list, and `StageRemoved` the first
@@ -85,7 +80,7 @@ None.
 - Only one run uses a folder at a time. Another is refused, and doesn't wait.
 - If its folder is renamed, or a link to it is repointed, a run finishes where it started. If the
   folder is removed, the run stops with exit status 1, and doesn't create it again.
-- It writes through no link inside its folder, by rule 17. So it won't start, or go on committing, if
+- It writes through no link inside its folder. So it won't start, or go on committing, if
   `ledger.txt` is a symbolic link or has a second hard link.
 - It won't start if the ledger lacks lines that the latest checkpoint can't restore, or has more than
   that checkpoint covers. It checks their number and size, and not their text.

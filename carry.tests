@@ -214,3 +214,16 @@ test "a late report settles an unclear offset, and one that it gives two for has
   _ = aligner.report(:saved("north", 14, positions("d2=960")))
   expect aligner.save_others(14) == manifest_of(14, "d2=960 d1=1300")
 }
+
+test "a stage that merged two keeps all their positions, and one listed before a save failed" {
+  stages = pipeline(["south"], "count")
+  merge = Plan { version: 1, changes: [:rename("north", "south")] }
+  var aligner = start_with_plan(stages, carrying, storage("d2=900 d1=1200"), merge).aligner
+  _ = aligner.report(:begin(0s))
+  _ = aligner.report(:saved("south", 13, positions("d1=1300")))
+  _ = aligner.report(:save_failed("count", 13))
+
+  _ = aligner.report(:begin(0s))
+  expect aligner.save_others(14, stages).positions["south"] == positions("d2=900 d1=1300 d3=50")
+  expect aligner.report(:manifest_stored(14)) == [:commit(14), :delete(12)]
+}

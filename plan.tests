@@ -237,3 +237,44 @@ test "with empty storage, the changes are ignored and the first manifest has the
   _ = first.aligner.report(:begin(0s))
   expect first.finish_checkpoint(old_stages, 1).version == 1
 }
+
+test "a plan that sends everything where it would have gone changes only the version" {
+  changes: List<Change> = each([], [:rename("north", "north"), :move("north", "d1", "north")])
+  var started = deploy(old_stages, changes, [twelve([d2, d1])])
+  expect started.actions == [:commit(12)]
+  expect started.assignments == Map.of_pairs([
+    ("north", gets(["north"], [d2, d1])),
+    ("south", gets(["south"], [d3])),
+    ("count", gets(["count"])),
+  ])
+
+  _ = started.aligner.report(:begin(0s))
+  expect started.finish_checkpoint(old_stages, 13).version == 1
+}
+
+test "the first stage that's added, or else removed, is named with or without changes" {
+  positions: Map<Text, List<Position>> =
+    Map.of_pairs([("count", []), ("north", [d2, d1]), ("south", [d3])])
+  stored = Stored { manifests: [Manifest { checkpoint: 12, positions }] }
+  plan: Plan? = each(
+    none,
+    Plan { version: 1, changes: [] },
+    Plan { version: 1, changes: [:rename("count", "count")] },
+  )
+
+  replaced = pipeline(["west", "east"])
+  expect start_with_plan(replaced, settings, stored, plan) fails :stage_added("west")
+  expect start_with_plan(pipeline([]), settings, stored, plan) fails :stage_removed("north")
+}
+
+test "a restart can resume from checkpoint 0, though no run begins one" {
+  zero = Manifest { ..twelve([d2, d1]), checkpoint: 0 }
+  var started = start(old_stages, settings, Stored { manifests: [zero] })
+  expect started.actions == [:commit(0)]
+  expect started.aligner.report(:manifest_stored(0)) == []
+  expect started.aligner.report(:saved("north", 0, [])) fails :not_begun(0)
+
+  expect started.aligner.report(:begin(0s)) == [:save("north", 1), :save("south", 1)]
+  _ = started.finish_checkpoint(old_stages, 1)
+  expect started.aligner.report(:manifest_stored(1)) == [:commit(1), :delete(0)]
+}

@@ -54,3 +54,12 @@ test "of all pipelines with three stages, just those with a cycle are refused" {
 
   expect reached == names
 }
+
+test "of two faults, a repeated stage comes first, then the first bad input, and a cycle last" {
+  expect Topology([stage("a", ["x"]), stage("a")]) fails :repeated_stage("a")
+
+  (from_x, from_a) = (Input { stage: "b", from: "x" }, Input { stage: "b", from: "a" })
+  expect Topology([stage("a"), stage("b", ["x", "a", "a"])]) fails :unknown_sender(from_x)
+  expect Topology([stage("a"), stage("b", ["a", "a", "x"])]) fails :repeated_input(from_a)
+  expect Topology([stage("a", ["a"]), stage("b", ["x"])]) fails :unknown_sender(from_x)
+}

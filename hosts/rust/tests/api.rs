@@ -2,7 +2,8 @@
 
 use stet_aligner::stet::{Error, Micros};
 use stet_aligner::{
-    start, Action, Aligner, Event, Input, Manifest, Position, Refusal, Settings, Stage, Stored,
+    start, start_with_plan, Action, Aligner, Change, Event, Input, Manifest, Plan, Position,
+    Refusal, Settings, Stage, StartFailure, StartWithPlanFailure, Stored,
 };
 
 const SETTINGS: Settings =
@@ -22,6 +23,18 @@ fn marker(stage: &str, from: &str, checkpoint: u64) -> Event {
 
 fn depots() -> [Stage; 3] {
     [stage("north", &[]), stage("south", &[]), stage("count", &["north", "south"])]
+}
+
+/// Returns storage that holds checkpoint 12 of the depots.
+fn twelve() -> Stored {
+    let at = |partition: &str, offset| Position { partition: partition.into(), offset };
+    let positions = [
+        ("count".into(), vec![]),
+        ("north".into(), vec![at("d2", 900), at("d1", 1200)]),
+        ("south".into(), vec![at("d3", 50)]),
+    ];
+    let manifest = Manifest { checkpoint: 12, version: 0, positions: positions.into() };
+    Stored { manifests: vec![manifest], checkpoints: vec![12] }
 }
 
 /// Returns an aligner whose first checkpoint has just begun.
@@ -48,6 +61,40 @@ fn a_refusal_has_a_case_and_a_message() {
     let error = begun(&depots()).report(&marker("count", "north", 2)).unwrap_err();
     assert!(matches!(error, Error::Failed(Refusal::NotBegun(2))));
     assert_eq!(error.to_string(), "checkpoint 2 hasn't begun");
+}
+
+#[test]
+fn each_way_to_start_has_its_own_type_of_error_with_a_message() {
+    let error: Error<StartFailure> = start(&[], &SETTINGS, &twelve()).unwrap_err();
+    assert_eq!(error.to_string(), "the pipeline has no stages");
+
+    let message = |stages: &[Stage], version, changes| {
+        let plan = Plan { version, changes };
+        let error: Error<StartWithPlanFailure> =
+            start_with_plan(stages, &SETTINGS, &twelve(), Some(&plan)).unwrap_err();
+        error.to_string()
+    };
+    assert_eq!(message(&[], 1, vec![]), "the pipeline has no stages");
+    assert_eq!(
+        message(&depots(), 2, vec![]),
+        "the plan doesn't follow the latest checkpoint's version, 0"
+    );
+    assert_eq!(
+        message(&depots(), 0, vec![Change::Remove("north".into())]),
+        "the plan's change at index 0 can't be made"
+    );
+}
+
+#[test]
+fn an_event_that_comes_too_early_is_told_why() {
+    let mut aligner = start(&depots(), &SETTINGS, &twelve()).unwrap().aligner;
+    let begin = Event::Begin { now: Micros(0) };
+    aligner.report(&begin).unwrap();
+
+    let mut message = |event| aligner.report(&event).unwrap_err().to_string();
+    assert_eq!(message(begin), "checkpoint 13 is still under way");
+    let saved = Event::Saved { stage: "count".into(), checkpoint: 13, positions: vec![] };
+    assert_eq!(message(saved), "count wasn't told to save checkpoint 13");
 }
 
 /// Every reader hears from every source, so a checkpoint takes a million markers.

@@ -657,3 +657,42 @@ fn an_unknown_fault_gets_the_usage_message_even_if_its_name_is_not_utf8() {
         assert_eq!((code, folder.exists()), (Some(1), false));
     }
 }
+
+#[test]
+fn too_few_or_too_many_arguments_get_the_usage_message_and_create_nothing() {
+    let site = new_folder("usage");
+    fs::create_dir(&site).unwrap();
+    for args in [&[][..], &[SECOND], &["x", "missing-marker", "crash-after-commit"]] {
+        let mut command = Command::new(env!("CARGO_BIN_EXE_parcels"));
+        let (code, complaint) = ending(spawn(command.args(args).current_dir(&site)));
+        assert!(complaint.starts_with("usage: parcels FOLDER"), "{complaint}");
+        assert_eq!((code, fs::read_dir(&site).unwrap().count()), (Some(1), 0));
+    }
+}
+
+#[test]
+fn the_option_may_come_first_and_the_folder_is_created_with_its_parents() {
+    let site = new_folder("nested");
+    fs::create_dir(&site).unwrap();
+    let mut command = Command::new(env!("CARGO_BIN_EXE_parcels"));
+    let run = spawn(command.args([SECOND, "a/b"]).current_dir(&site));
+    assert_eq!(ending(run), (Some(0), String::new()));
+    assert_eq!(fs::read_to_string(site.join("a/b/ledger.txt")).unwrap().lines().count(), 600);
+}
+
+#[test]
+fn drafts_that_a_crash_left_are_cleared_away_and_their_number_is_not_used_again() {
+    let folder = new_folder("drafts");
+    plant(&folder.join("7/manifest.draft"), "junk");
+    plant(&folder.join("7/tally.draft"), "junk");
+
+    let printed = finish(&folder, &[]);
+    assert!(
+        printed.starts_with("checkpoint 8: ")
+            && printed.lines().next().unwrap().ends_with(" committed"),
+        "{printed}"
+    );
+    assert!(!folder.join("7").exists());
+    // The first version can lose a marker only of checkpoint 1.
+    assert!(!finish(&folder, &["missing-marker"]).contains("abandoned"));
+}

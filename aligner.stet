@@ -6,10 +6,11 @@ import ./assignment {
   Assignment, are_as_stored, assign, empty_assignments, follow_changes, lose_and_repeat_nothing,
 }
 import ./carry { Carry, offset_in }
+import ./faults { CannotResume, check_version, is_version_fault }
 import ./manifest { Manifest, Position, Version, first_repeat, has_distinct_partitions }
 import ./plan { Plan, applying, changes_due, has_changes_at_zero }
 import ./protocol { Action, Checkpoint, Event, Refusal }
-import ./recovery { CannotResume, Stored }
+import ./recovery { Stored }
 import ./retention { KeepCount, Retention }
 import ./round { Round }
 import ./topology { BadPipeline, Input, Stage, Topology }
@@ -132,7 +133,7 @@ export fn start(stages: [Stage], settings: Settings, stored: Stored) -> Start
   // contradicts it.
   claim if succeeds { stored.resumes_from(result.resume_from) }
   claim if succeeds and result.resume_from is some(manifest) {
-    stored.is_usable(manifest, result.aligner.topology)
+    stored.is_usable_without_plan(manifest, result.aligner.topology)
       and are_as_stored(result.assignments, manifest)
   }
 
@@ -140,7 +141,7 @@ export fn start(stages: [Stage], settings: Settings, stored: Stored) -> Start
   claim if fails CannotResume(_) {
     any manifest in stored.manifests {
       stored.resumes_from(manifest) and every topology: Topology {
-        if topology.matches(stages) { not stored.is_usable(manifest, topology) }
+        if topology.matches(stages) { not stored.is_usable_without_plan(manifest, topology) }
       }
     }
   }
@@ -162,13 +163,13 @@ export fn start_with_plan(stages: [Stage], settings: Settings, stored: Stored, p
   // used.
   claim if fails BadPipeline(fault) { fault.is_true_of(stages) }
   claim if fails CannotResume(reason) and stored.manifests.is_empty() {
-    reason == :bad_change(0) and has_changes_at_zero(plan)
+    is_version_fault(reason, plan, none)
   }
 
   claim if fails CannotResume(reason) and not stored.manifests.is_empty() {
     any manifest in stored.manifests {
       stored.resumes_from(manifest) and every topology: Topology {
-        if topology.matches(stages) { stored.has_fault(reason, manifest, topology, plan) }
+        if topology.matches(stages) { stored.is_reason_to_refuse(reason, manifest, topology, plan) }
       }
     }
   }
@@ -184,7 +185,7 @@ export fn start_with_plan(stages: [Stage], settings: Settings, stored: Stored, p
   claim if succeeds { stored.resumes_from(result.resume_from) }
   claim if succeeds and result.resume_from is some(manifest) {
     every reason: CannotResume {
-      not stored.has_fault(reason, manifest, result.aligner.topology, plan)
+      not stored.is_reason_to_refuse(reason, manifest, result.aligner.topology, plan)
     }
   }
 
@@ -279,13 +280,13 @@ export fn start_with_plan(stages: [Stage], settings: Settings, stored: Stored, p
 
   topology = Topology(stages)
   resume_from = stored.resume_point()
-  changes = changes_due(plan, resume_from?.version)
+  check_version(plan, resume_from?.version)
   prove if plan is some(given) {
     applying(plan, given.version.saturating_sub(1)) == given.changes
   }
 
   assignments = match resume_from {
-    some(manifest) => assign(manifest, topology, changes)
+    some(manifest) => assign(manifest, topology, changes_due(plan, manifest.version))
     none => empty_assignments(topology)
   }
 

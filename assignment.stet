@@ -1,9 +1,8 @@
 // Shares out a checkpoint's snapshots and positions among the stages that resume from it.
 
-import ./faults { clashes, first_added, first_removed, is_fault, lost_positions }
+import ./faults { CannotResume, check_handover, is_handover_fault }
 import ./manifest { Manifest, Position }
 import ./plan { Change, Decisions, decides_position, sends_position, sends_snapshot }
-import ./recovery { CannotResume }
 import ./topology { Topology }
 
 // What one stage resumes from.
@@ -25,9 +24,9 @@ pub fn empty_assignments(topology: Topology) -> Map<Text, Assignment> {
 // Gives each snapshot and position to the stage that these changes mean it for.
 pub fn assign(manifest: Manifest, topology: Topology, changes: [Change]) -> Map<Text, Assignment>
     fails CannotResume {
-  claim if fails reason { is_fault(reason, manifest, topology, changes) }
+  claim if fails reason { is_handover_fault(reason, manifest, topology, changes) }
   claim if succeeds {
-    every reason: CannotResume { not is_fault(reason, manifest, topology, changes) }
+    every reason: CannotResume { not is_handover_fault(reason, manifest, topology, changes) }
   }
 
   claim if succeeds {
@@ -38,22 +37,13 @@ pub fn assign(manifest: Manifest, topology: Topology, changes: [Change]) -> Map<
   claim if succeeds { lose_and_repeat_nothing(result, manifest, changes) }
   claim if succeeds and changes.is_empty() { are_as_stored(result, manifest) }
 
-  if changes.is_empty() { return assign_by_name(manifest, topology) }
-
   decisions = Decisions(changes)
-  if decisions.first_bad_change(manifest, topology) is some(at) { fail :bad_change(at) }
-  if first_added(manifest, topology, decisions) is some(stage) { fail :stage_added(stage) }
-  if first_removed(manifest, topology, decisions) is some(stage) { fail :stage_removed(stage) }
-
-  if lost_positions(manifest, decisions).min() is some((stage, partition)) {
-    fail :position_lost(stage, partition)
+  check_handover(manifest, topology, decisions)
+  if changes.is_empty() {
+    assign_by_name(manifest)
+  } else {
+    share_out(manifest, topology, decisions)
   }
-
-  if clashes(manifest, decisions).min() is some((stage, partition)) {
-    fail :partition_clash(stage, partition)
-  }
-
-  share_out(manifest, topology, decisions)
 }
 
 // Whether these are the manifest's stages, each with its own snapshot and positions.
@@ -136,36 +126,18 @@ spec fn unretired_count(
 }
 
 // Most restarts have no changes to make, and needn't look up each position.
-fn assign_by_name(manifest: Manifest, topology: Topology) -> Map<Text, Assignment>
-    fails CannotResume {
-  claim if fails reason { is_fault(reason, manifest, topology, []) }
-  claim if succeeds {
-    every stage: Text {
-      result.has(stage) == topology.has_stage(stage)
-        and result.has(stage) == manifest.positions.has(stage)
-    }
-  }
+fn assign_by_name(manifest: Manifest) -> Map<Text, Assignment> {
+  claim follow_changes(result, manifest, [])
+  claim lose_and_repeat_nothing(result, manifest, [])
+  claim are_as_stored(result, manifest)
 
-  claim if succeeds { follow_changes(result, manifest, []) }
-  claim if succeeds { lose_and_repeat_nothing(result, manifest, []) }
-  claim if succeeds { are_as_stored(result, manifest) }
-
-  for stage, _ in topology.senders {
-    invariant every name: Text {
-      if topology.has_stage(name) and not _rest.has(name) { manifest.positions.has(name) }
-    }
-
-    if not manifest.positions.has(stage) { fail :stage_added(stage) }
-  }
-
+  spec names = manifest.positions.keys()
   var assignments = Map<Text, Assignment>()
-  names = manifest.positions.keys()
-  for at, stage in names {
-    invariant every name: Text { assignments.has(name) == names[..at].has(name) }
+  for stage, positions in manifest.positions {
+    invariant assignments.size + _rest.size() == names.size
+    invariant every name: Text { assignments.has(name) == names[..assignments.size].has(name) }
     invariant every name, assignment in assignments {
-      topology.has_stage(name)
-        and assignment.snapshots == [name]
-        and assignment.positions == stored_under(manifest, name)
+      assignment.snapshots == [name] and assignment.positions == stored_under(manifest, name)
     }
 
     invariant every from: Text {
@@ -174,11 +146,10 @@ fn assign_by_name(manifest: Manifest, topology: Topology) -> Map<Text, Assignmen
 
     invariant every position: Position {
       position_count(assignments, position)
-        == names[..at].sum(from => unretired_count(manifest, [], from, position))
+        == names[..assignments.size].sum(from => unretired_count(manifest, [], from, position))
     }
 
-    if not topology.has_stage(stage) { fail :stage_removed(stage) }
-    assignments[stage] = Assignment { snapshots: [stage], positions: manifest.positions[stage] }
+    assignments[stage] = Assignment { snapshots: [stage], positions }
   }
 
   prove every to, assignment in assignments {
@@ -209,7 +180,7 @@ fn share_out(
 ) -> Map<Text, Assignment> {
   proved require decisions.are_distinct()
   proved require every reason: CannotResume {
-    not is_fault(reason, manifest, topology, decisions.changes)
+    not is_handover_fault(reason, manifest, topology, decisions.changes)
   }
 
   claim every stage: Text { result.has(stage) == topology.has_stage(stage) }
@@ -235,9 +206,9 @@ fn share_out(
         == names[..at].sum(name => unretired_count(manifest, changes, name, position))
     }
 
-    prove not is_fault(:stage_removed(from), manifest, topology, changes)
+    prove not is_handover_fault(:stage_removed(from), manifest, topology, changes)
     prove every position in manifest.positions[from] {
-      not is_fault(:position_lost(from, position.partition), manifest, topology, changes)
+      not is_handover_fault(:position_lost(from, position.partition), manifest, topology, changes)
     }
 
     if decisions.snapshot_target(from) is some(to) { assignments[to].snapshots.push(from) }

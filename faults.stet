@@ -1,15 +1,107 @@
-// Finds the reasons why some changes can't lead from a manifest to a pipeline.
+// Says why a pipeline can't resume. A start names the first fault that it finds, and once it has
+// checked the pipeline itself, it looks at these in turn:
+// 1. the stored manifests, in `Stored.resume_point`
+// 2. the plan's version, in `check_version`
+// 3. the handover from the latest manifest's stages to the pipeline's, in `check_handover`.
 
-import ./manifest { Manifest }
+import ./manifest { Manifest, Version }
 import ./plan {
-  Change, Decisions, decides_position, decides_snapshot, is_bad_change, sends_position,
-  sends_snapshot,
+  Change, Decisions, Plan, applying, decides_position, decides_snapshot, has_changes_at_zero,
+  has_wrong_version, is_bad_change, sends_position, sends_snapshot,
 }
-import ./recovery { CannotResume }
+import ./protocol { Checkpoint }
 import ./topology { Topology }
 
+// Why the pipeline can't resume. Going back to an older checkpoint would repeat committed output.
+pub type CannotResume =
+  // The latest checkpoint has two manifests that differ.
+  | conflicting_manifests(Checkpoint)
+  // This stage gets no snapshot from the latest checkpoint, and no plan adds it.
+  | stage_added(Text)
+  // The latest checkpoint has a snapshot of this stage, whose state and output would be lost.
+  | stage_removed(Text)
+  // The latest checkpoint has this version, which is neither the plan's nor the one before.
+  | wrong_version(Version)
+  // The change at this index, from 0, names something that isn't there, or goes against another.
+  // Or it's the first change of a plan of version 0, which could never apply.
+  | bad_change(Size)
+  // The plan removes this stage, and neither moves nor retires its position in this partition.
+  | position_lost(stage: Text, partition: Text)
+  // This stage would get positions in this partition from two stages of the latest checkpoint.
+  | partition_clash(stage: Text, partition: Text)
+
+pub CannotResume is Shown {
+  fn text(self) -> Text {
+    match self {
+      :conflicting_manifests(checkpoint) => "checkpoint {checkpoint} has two different manifests"
+      :stage_added(stage) => "{stage} is in the pipeline, but not in its latest checkpoint"
+      :stage_removed(stage) => "{stage} is in the latest checkpoint, but not in the pipeline"
+      :wrong_version(version) =>
+        "the plan doesn't follow the latest checkpoint's version, {version}"
+      :bad_change(at) => "the plan's change at index {at} can't be made"
+      :position_lost(stage, partition) => "the position of {stage} in {partition} would be lost"
+      :partition_clash(stage, partition) => "{stage} would get {partition} from two stages"
+    }
+  }
+}
+
+// Checks the plan's version against that of the latest checkpoint, if there is one.
+pub fn check_version(plan: Plan?, latest: Version?) fails CannotResume {
+  claim if fails reason {
+    is_version_fault(reason, plan, latest)
+  } else {
+    every fault: CannotResume { not is_version_fault(fault, plan, latest) }
+  }
+
+  given = plan else return
+  if latest is some(version)
+      and given.version != version
+      and version.checked_add(1) != given.version {
+    fail :wrong_version(version)
+  }
+
+  // No version comes before 0, so these changes could never be made.
+  if given.version == 0 and not given.changes.is_empty() { fail :bad_change(0) }
+}
+
+// Whether the plan has this fault because of its version, whatever the stages are.
+pub spec fn is_version_fault(reason: CannotResume, plan: Plan?, latest: Version?) -> Bool {
+  if latest is some(version) and has_wrong_version(plan, version) {
+    reason == :wrong_version(version)
+  } else {
+    reason == :bad_change(0) and has_changes_at_zero(plan)
+  }
+}
+
+// Checks that the changes, if there are any, lead from the manifest's stages to the pipeline's.
+pub fn check_handover(manifest: Manifest, topology: Topology, decisions: Decisions)
+    fails CannotResume {
+  claim if fails reason {
+    is_handover_fault(reason, manifest, topology, decisions.changes)
+  } else {
+    decisions.are_distinct() and every fault: CannotResume {
+      not is_handover_fault(fault, manifest, topology, decisions.changes)
+    }
+  }
+
+  if decisions.first_bad_change(manifest, topology) is some(at) { fail :bad_change(at) }
+  if first_added(manifest, topology, decisions) is some(stage) { fail :stage_added(stage) }
+  if first_removed(manifest, topology, decisions) is some(stage) { fail :stage_removed(stage) }
+
+  // Only a change can lose a position or make two clash, and most restarts have none.
+  if decisions.changes.is_empty() { return }
+
+  if lost_positions(manifest, decisions).min() is some((stage, partition)) {
+    fail :position_lost(stage, partition)
+  }
+
+  if clashes(manifest, decisions).min() is some((stage, partition)) {
+    fail :partition_clash(stage, partition)
+  }
+}
+
 // Whether the manifest, the stages and the changes really have this fault.
-pub spec fn is_fault(
+pub spec fn is_handover_fault(
   reason: CannotResume,
   manifest: Manifest,
   topology: Topology,
@@ -55,50 +147,38 @@ spec fn hands_over(
   manifest.has_position(from, partition) and sends_position(changes, from, partition, to)
 }
 
-pub fn first_added(manifest: Manifest, topology: Topology, decisions: Decisions) -> Text? {
-  proved require decisions.are_distinct()
+fn first_added(manifest: Manifest, topology: Topology, decisions: Decisions) -> Text? {
+  proved require every change in decisions.changes {
+    if change is :rename(from, _) { manifest.positions.has(from) }
+  }
+
   claim if result is some(stage) {
-    is_fault(:stage_added(stage), manifest, topology, decisions.changes)
+    is_handover_fault(:stage_added(stage), manifest, topology, decisions.changes)
   }
 
   claim if result is none {
     every stage: Text {
-      not is_fault(:stage_added(stage), manifest, topology, decisions.changes)
+      not is_handover_fault(:stage_added(stage), manifest, topology, decisions.changes)
     }
   }
 
-  var targets = Set<Str>()
-  for from, _ in manifest.positions {
-    invariant every to: Text {
-      targets.has(to) == any name, _ in manifest.positions {
-        not _rest.has(name) and sends_snapshot(decisions.changes, name, to)
-      }
-    }
-
-    if decisions.snapshot_target(from) is some(to) { targets.add(to) }
-  }
-
+  renamed = decisions.rename_targets()
   for stage, _ in topology.senders {
-    invariant every name: Text {
-      if topology.has_stage(name) and not _rest.has(name) {
-        targets.has(name) or decisions.changes.has(:add(name))
-      }
-    }
-
-    if not targets.has(stage) and not decisions.adds(stage) { return stage }
+    keeps_own = manifest.positions.has(stage) and not decisions.gives_up(stage)
+    if not keeps_own and not renamed.has(stage) and not decisions.adds(stage) { return stage }
   }
 
   none
 }
 
-pub fn first_removed(manifest: Manifest, topology: Topology, decisions: Decisions) -> Text? {
+fn first_removed(manifest: Manifest, topology: Topology, decisions: Decisions) -> Text? {
   claim if result is some(stage) {
-    is_fault(:stage_removed(stage), manifest, topology, decisions.changes)
+    is_handover_fault(:stage_removed(stage), manifest, topology, decisions.changes)
   }
 
   claim if result is none {
     every stage: Text {
-      not is_fault(:stage_removed(stage), manifest, topology, decisions.changes)
+      not is_handover_fault(:stage_removed(stage), manifest, topology, decisions.changes)
     }
   }
 
@@ -109,7 +189,7 @@ pub fn first_removed(manifest: Manifest, topology: Topology, decisions: Decision
   none
 }
 
-pub fn lost_positions(manifest: Manifest, decisions: Decisions) -> List<(Str, Str)> {
+fn lost_positions(manifest: Manifest, decisions: Decisions) -> List<(Str, Str)> {
   proved require decisions.are_distinct()
   claim every stage: Text {
     every partition: Text {
@@ -149,7 +229,7 @@ pub fn lost_positions(manifest: Manifest, decisions: Decisions) -> List<(Str, St
 }
 
 // Returns each stage and partition for which positions would come from two stages.
-pub fn clashes(manifest: Manifest, decisions: Decisions) -> List<(Str, Str)> {
+fn clashes(manifest: Manifest, decisions: Decisions) -> List<(Str, Str)> {
   proved require decisions.are_distinct()
   claim every stage: Text {
     every partition: Text {

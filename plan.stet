@@ -1,7 +1,6 @@
 // Says how a deploy's stages take over from those of the latest checkpoint.
 
 import ./manifest { Manifest, Version }
-import ./recovery { CannotResume }
 import ./topology { Topology }
 
 // It can stay in the deployed configuration, since it only applies to the version before its own.
@@ -26,27 +25,11 @@ pub type Change =
   // No stage gets the position of `from` in this partition.
   | retire(from: Text, partition: Text)
 
-// Returns the changes that are still to be made to the latest checkpoint, which has this version,
-// if there is one.
-pub fn changes_due(plan: Plan?, latest: Version?) -> [Change] fails CannotResume {
-  claim if latest is some(version) and has_wrong_version(plan, version) {
-    fails :wrong_version(version)
-  } else if has_changes_at_zero(plan) {
-    fails :bad_change(0)
-  } else {
-    succeeds
-  }
+// Returns the changes that are still to be made to a checkpoint of this version.
+pub fn changes_due(plan: Plan?, version: Version) -> [Change] {
+  claim result == applying(plan, version)
 
-  claim if succeeds and latest is some(version) { result == applying(plan, version) }
-
-  given = plan else return []
-  if latest is some(version) and version != given.version {
-    if version.checked_add(1) != given.version { fail :wrong_version(version) }
-    return given.changes
-  }
-
-  if given.version == 0 and not given.changes.is_empty() { fail :bad_change(0) }
-  []
+  if plan is some(given) and version.checked_add(1) == given.version { given.changes } else { [] }
 }
 
 pub spec fn has_changes_at_zero(plan: Plan?) -> Bool {
@@ -196,6 +179,8 @@ pub fn Decisions.first_bad_change(self, manifest: Manifest, topology: Topology) 
 
   claim if result is none { @are_distinct() }
 
+  if @changes.is_empty() { return none }  // This saves going through every position.
+
   renamed = @rename_targets()
   found = @positions_found_in(manifest)
   for at, change in @changes {
@@ -218,7 +203,8 @@ pub fn Decisions.first_bad_change(self, manifest: Manifest, topology: Topology) 
   none
 }
 
-fn Decisions.rename_targets(self) -> Set<Str> {
+// Returns the stages that get a snapshot by a `rename`.
+pub fn Decisions.rename_targets(self) -> Set<Str> {
   claim every stage: Text {
     result.has(stage) == @changes.any(change => change is :rename(_, to) and to == stage)
   }

@@ -1,8 +1,8 @@
 // Works out where a pipeline resumes, from what its storage holds.
 
-import ./faults { is_fault }
-import ./manifest { Manifest, Version }
-import ./plan { Plan, applying, has_changes_at_zero, has_wrong_version }
+import ./faults { CannotResume, is_handover_fault, is_version_fault }
+import ./manifest { Manifest }
+import ./plan { Plan, applying }
 import ./protocol { Checkpoint }
 import ./retention { is_ascending }
 import ./topology { Topology }
@@ -12,39 +12,6 @@ pub data Stored {
   manifests: List<Manifest> = [],
   // Each checkpoint of which anything is stored, such as a snapshot or a part of one.
   checkpoints: List<Checkpoint> = [],
-}
-
-// Why the pipeline can't resume. Going back to an older checkpoint would repeat committed output.
-pub type CannotResume =
-  // The latest checkpoint has two manifests that differ.
-  | conflicting_manifests(Checkpoint)
-  // This stage gets no snapshot from the latest checkpoint, and no plan adds it.
-  | stage_added(Text)
-  // The latest checkpoint has a snapshot of this stage, whose state and output would be lost.
-  | stage_removed(Text)
-  // The latest checkpoint has this version, which is neither the plan's nor the one before.
-  | wrong_version(Version)
-  // The change at this index, from 0, names something that isn't there, or goes against another.
-  // Or it's the first change of a plan of version 0, which could never apply.
-  | bad_change(Size)
-  // The plan removes this stage, and neither moves nor retires its position in this partition.
-  | position_lost(stage: Text, partition: Text)
-  // This stage would get positions in this partition from two stages of the latest checkpoint.
-  | partition_clash(stage: Text, partition: Text)
-
-pub CannotResume is Shown {
-  fn text(self) -> Text {
-    match self {
-      :conflicting_manifests(checkpoint) => "checkpoint {checkpoint} has two different manifests"
-      :stage_added(stage) => "{stage} is in the pipeline, but not in its latest checkpoint"
-      :stage_removed(stage) => "{stage} is in the latest checkpoint, but not in the pipeline"
-      :wrong_version(version) =>
-        "the plan doesn't follow the latest checkpoint's version, {version}"
-      :bad_change(at) => "the plan's change at index {at} can't be made"
-      :position_lost(stage, partition) => "the position of {stage} in {partition} would be lost"
-      :partition_clash(stage, partition) => "{stage} would get {partition} from two stages"
-    }
-  }
 }
 
 // Returns the manifest of the latest complete checkpoint.
@@ -74,26 +41,23 @@ pub spec fn Stored.resumes_from(self, point: Manifest?) -> Bool {
   @manifests.has(latest) and every other in @manifests { other.checkpoint <= latest.checkpoint }
 }
 
-pub spec fn Stored.is_usable(self, manifest: Manifest, topology: Topology) -> Bool {
+pub spec fn Stored.is_usable_without_plan(self, manifest: Manifest, topology: Topology) -> Bool {
   every stage: Text { manifest.positions.has(stage) == topology.has_stage(stage) }
     and not @contradicts(manifest)
 }
 
-// Whether this is a true reason not to resume from the manifest.
-pub spec fn Stored.has_fault(
+// Whether this is a true reason not to resume from the manifest. It may lie in the storage, in the
+// plan's version, or in the handover from the manifest's stages to the pipeline's.
+pub spec fn Stored.is_reason_to_refuse(
   self,
   reason: CannotResume,
   manifest: Manifest,
   topology: Topology,
   plan: Plan?,
 ) -> Bool {
-  match reason {
-    :conflicting_manifests(checkpoint) =>
-      checkpoint == manifest.checkpoint and @contradicts(manifest)
-    :wrong_version(version) => version == manifest.version and has_wrong_version(plan, version)
-    :bad_change(0) if has_changes_at_zero(plan) => not has_wrong_version(plan, manifest.version)
-    else => is_fault(reason, manifest, topology, applying(plan, manifest.version))
-  }
+  (reason == :conflicting_manifests(manifest.checkpoint) and @contradicts(manifest))
+    or is_version_fault(reason, plan, manifest.version)
+    or is_handover_fault(reason, manifest, topology, applying(plan, manifest.version))
 }
 
 pub spec fn Stored.contradicts(self, manifest: Manifest) -> Bool {

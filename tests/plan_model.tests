@@ -3,9 +3,10 @@
 import random
 import ../aligner { Settings, start_with_plan }
 import ../assignment { Assignment }
+import ../faults { CannotResume }
 import ../manifest { Manifest, Position }
 import ../plan { Change, Plan }
-import ../recovery { CannotResume, Stored }
+import ../recovery { Stored }
 import ../topology { Stage }
 
 const names: List<Text> = ["a", "b", "B", "ab", "é"]

@@ -57,26 +57,14 @@ export fn Aligner.report(edit self, event: Event) -> List<Action> fails Refusal 
   claim if succeeds and @round is some(round) {
     every stage: Text {
       round.saved.get(stage)
-        == ((old self).snapshot(stage, round.checkpoint)
+        == ((old self).listed_positions(stage, round.checkpoint)
           else reported_positions(event, stage, round.checkpoint))
     }
   }
 
-  // The last one brings the manifest.
+  // **Manifests.** The last snapshot brings the manifest.
   claim if @is_storing(@last_begun) and not (old self).is_storing(@last_begun) {
     succeeds and result is [:store_manifest(_)]
-  }
-
-  // **Commit.** Output is committed only for a checkpoint that every stage has saved, and whose
-  // manifest is stored. That checkpoint is then the latest complete one.
-  claim if succeeds {
-    every checkpoint: Checkpoint {
-      if result.has(:commit(checkpoint)) {
-        event == :manifest_stored(checkpoint)
-          and @was_saved_everywhere(checkpoint)
-          and @latest_complete() == checkpoint
-      }
-    }
   }
 
   // A manifest comes once. It has the run's version, and every stage with the positions it
@@ -142,15 +130,29 @@ export fn Aligner.report(edit self, event: Event) -> List<Action> fails Refusal 
     }
   }
 
-  // **Deletion.** A kept checkpoint is never deleted, nor one that may yet complete.
+  // **Commit.** Output is committed only for a checkpoint that every stage has saved, and whose
+  // manifest is stored. That checkpoint is then the latest complete one.
   claim if succeeds {
-    every action in result {
-      if action is :delete(checkpoint) { @can_spare(checkpoint) }
+    every checkpoint: Checkpoint {
+      if result.has(:commit(checkpoint)) {
+        event == :manifest_stored(checkpoint)
+          and @was_saved_everywhere(checkpoint)
+          and @latest_complete() == checkpoint
+      }
     }
   }
 
-  claim every checkpoint: Checkpoint {
-    if (old self).can_spare(checkpoint) { @can_spare(checkpoint) }
+  // Once a manifest is handed out, its checkpoint waits until it's stored, and is then committed.
+  // Nothing else changes which checkpoint is the latest complete one.
+  claim if event is :manifest_stored(checkpoint) and (old self).is_storing(checkpoint) {
+    succeeds
+      and result.has(:commit(checkpoint))
+      and @latest_complete() == checkpoint
+      and @round is none
+  } else {
+    @latest_complete() == (old self).latest_complete() and every number: Checkpoint {
+      if (old self).is_storing(number) { @is_storing(number) }
+    }
   }
 
   // Only a commit changes what's kept. It adds its checkpoint, and drops the oldest if it has to.
@@ -162,6 +164,17 @@ export fn Aligner.report(edit self, event: Event) -> List<Action> fails Refusal 
         + [checkpoint]
   } else {
     @retention.kept() == kept_before
+  }
+
+  // **Deletion.** A kept checkpoint is never deleted, nor one that may yet complete.
+  claim if succeeds {
+    every action in result {
+      if action is :delete(checkpoint) { @can_spare(checkpoint) }
+    }
+  }
+
+  claim every checkpoint: Checkpoint {
+    if (old self).can_spare(checkpoint) { @can_spare(checkpoint) }
   }
 
   // A checkpoint that's no longer kept is deleted.
@@ -176,19 +189,6 @@ export fn Aligner.report(edit self, event: Event) -> List<Action> fails Refusal 
       and event is :saved(_, checkpoint, _) | :save_failed(_, checkpoint)
       and (old self).can_spare(checkpoint) {
     result == [:delete(checkpoint)]
-  }
-
-  // Once a manifest is handed out, its checkpoint waits until it's stored, and is then committed.
-  // Nothing else changes which checkpoint is the latest complete one.
-  claim if event is :manifest_stored(checkpoint) and (old self).is_storing(checkpoint) {
-    succeeds
-      and result.has(:commit(checkpoint))
-      and @latest_complete() == checkpoint
-      and @round is none
-  } else {
-    @latest_complete() == (old self).latest_complete() and every number: Checkpoint {
-      if (old self).is_storing(number) { @is_storing(number) }
-    }
   }
 
   // **Pauses.** An input counts as paused from its `pause` action until its `resume` action.
@@ -265,11 +265,12 @@ export fn Aligner.report(edit self, event: Event) -> List<Action> fails Refusal 
       and (@round is none or @round?.deadline == (old @round)?.deadline)
   }
 
-  // An input is live until it's reported as ended. The stages, inputs and settings never change.
+  // **Live inputs.** An input is live until it's reported as ended.
   claim every input: Input {
     @topology.is_live(input) == ((old @topology).is_live(input) and event != :input_ended(input))
   }
 
+  // **Settings.** The stages, their inputs, the settings and the version never change.
   claim every stage: Text {
     @topology.has_stage(stage) == (old @topology).has_stage(stage)
   }
@@ -282,6 +283,8 @@ export fn Aligner.report(edit self, event: Event) -> List<Action> fails Refusal 
     and @timeout == old @timeout
     and @version == old @version
     and (@carry is none) == (old @carry is none)
+
+  // **History.** The records that the other claims read have each event and each action, in order.
   claim @history == old @history + [event]
   claim if succeeds { @told == old @told + result }
 
@@ -309,16 +312,16 @@ spec fn Aligner.reason_to_refuse(self, event: Event) -> Refusal? {
       :not_told_to_save(input.from, number)
     :saved(stage, number, _) if @is_aligning(stage, number) => :not_told_to_save(stage, number)
     :saved(stage, number, positions)
-      if @snapshot(stage, number) is some(first) and first != positions =>
+      if @listed_positions(stage, number) is some(first) and first != positions =>
         :already_saved(stage, number)
     :saved(stage, number, positions)
       if @round?.checkpoint == number
-        and @snapshot(stage, number) is none
+        and @listed_positions(stage, number) is none
         and first_repeat(positions) is some(at) =>
           :repeated_partition(stage, positions[at].partition)
     :saved(stage, number, positions)
       if @round?.checkpoint == number
-        and @snapshot(stage, number) is none
+        and @listed_positions(stage, number) is none
         and @carry?.first_unclear(stage, positions) is some(partition) =>
           :repeated_partition(stage, partition)
     :save_failed(stage, number) if @has_manifest(number) => :already_saved(stage, number)
@@ -341,8 +344,8 @@ spec fn Aligner.is_past_alignment(self, stage: Str, checkpoint: Checkpoint) -> B
   checkpoint <= @last_begun and not @is_aligning(stage, checkpoint)
 }
 
-// The positions that a stage has saved for this checkpoint, if it's under way.
-spec fn Aligner.snapshot(self, stage: Str, checkpoint: Checkpoint) -> List<Position>? {
+// The positions that a stage listed when it saved this checkpoint, if that's under way.
+spec fn Aligner.listed_positions(self, stage: Str, checkpoint: Checkpoint) -> List<Position>? {
   if @round is some(round) and round.checkpoint == checkpoint {
     round.saved.get(stage)
   } else {
@@ -366,7 +369,7 @@ spec fn Aligner.is_faithful(self, manifest: Manifest) -> Bool {
   manifest.version == @version
     and every stage: Text { manifest.positions.has(stage) == @topology.has_stage(stage) }
     and every stage, positions in manifest.positions {
-      @snapshot(stage, manifest.checkpoint) is some(listed)
+      @listed_positions(stage, manifest.checkpoint) is some(listed)
         and @history.has(:saved(stage, manifest.checkpoint, listed))
         and if @carry is none {
           positions == listed

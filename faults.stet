@@ -53,6 +53,11 @@ pub fn check_version(plan: Plan?, latest: Version?) fails CannotResume {
     every fault: CannotResume { not is_version_fault(fault, plan, latest) }
   }
 
+  // A plan that passes has a version that it applies to, or else nothing to apply.
+  claim if succeeds and plan is some(given) {
+    any version: Version { applying(plan, version) == given.changes }
+  }
+
   given = plan else return
   if latest is some(version)
       and given.version != version
@@ -62,6 +67,10 @@ pub fn check_version(plan: Plan?, latest: Version?) fails CannotResume {
 
   // No version comes before 0, so these changes could never be made.
   if given.version == 0 and not given.changes.is_empty() { fail :bad_change(0) }
+
+  // This names the version that the second claim asks for. If there are no changes, any will do.
+  spec applies_to = if given.changes.is_empty() { 0 } else { given.version - 1 }
+  prove applying(plan, applies_to) == given.changes
 }
 
 // Whether the plan has this fault because of its version, whatever the stages are.

@@ -187,10 +187,6 @@ export fn start_with_plan(stages: [Stage], settings: Settings, stored: Stored, p
   topology = Topology(stages)
   resume_from = stored.resume_point()
   check_version(plan, resume_from?.version)
-  prove if plan is some(given) {
-    applying(plan, given.version.saturating_sub(1)) == given.changes
-  }
-
   assignments = match resume_from {
     some(manifest) => assign(manifest, topology, changes_due(plan, manifest.version))
     none => empty_assignments(topology)
@@ -201,10 +197,20 @@ export fn start_with_plan(stages: [Stage], settings: Settings, stored: Stored, p
   prove stored.are_latest(retention.kept(), settings.keep)
   prove every checkpoint in retention.kept() { found.has(checkpoint) }
 
+  actions = first_actions(resume_from?.checkpoint, found, retention)
+  last_begun = found.last() else 0
+  version = plan?.version else resume_from?.version else 0
+  carry: Carry? = if settings.carry_positions { Carry(assignments, last_begun) } else { none }
+  aligner = Aligner { topology, timeout: settings.timeout, retention, version, last_begun, carry }
+  Start { aligner, resume_from, assignments, actions }
+}
+
+// Commits the latest complete checkpoint again, and deletes each one that was found and isn't kept.
+fn first_actions(latest: Checkpoint?, found: [Checkpoint], retention: Retention) -> List<Action> {
   var actions = List<Action>()
-  if resume_from is some(manifest) { actions.push(:commit(manifest.checkpoint)) }
+  if latest is some(checkpoint) { actions.push(:commit(checkpoint)) }
   for at, checkpoint in found {
-    invariant if resume_from is some(manifest) { actions.has(:commit(manifest.checkpoint)) }
+    invariant if latest is some(number) { actions.has(:commit(number)) }
     invariant every earlier in found[..at] {
       retention.keeps(earlier) or actions.has(:delete(earlier))
     }
@@ -212,9 +218,5 @@ export fn start_with_plan(stages: [Stage], settings: Settings, stored: Stored, p
     if not retention.keeps(checkpoint) { actions.push(:delete(checkpoint)) }
   }
 
-  last_begun = found.last() else 0
-  version = plan?.version else resume_from?.version else 0
-  carry: Carry? = if settings.carry_positions { Carry(assignments, last_begun) } else { none }
-  aligner = Aligner { topology, timeout: settings.timeout, retention, version, last_begun, carry }
-  Start { aligner, resume_from, assignments, actions }
+  actions
 }

@@ -4,15 +4,19 @@ use crate::support::*;
 use std::ffi::OsStr;
 use std::fs;
 use std::os::unix::ffi::OsStrExt;
+use std::path::Path;
 use std::process::Command;
+
+/// Runs the sample with just these arguments, from inside a new folder.
+fn run_from(site: &Path, args: &[&str]) -> (Option<i32>, String) {
+    fs::create_dir(site).unwrap();
+    ending(spawn(Command::new(env!("CARGO_BIN_EXE_parcels")).args(args).current_dir(site)))
+}
 
 #[test]
 fn the_option_may_come_first_and_the_folder_is_created_with_its_parents() {
     let site = new_folder("nested");
-    fs::create_dir(&site).unwrap();
-    let mut command = Command::new(env!("CARGO_BIN_EXE_parcels"));
-    let run = spawn(command.args([SECOND, "a/b"]).current_dir(&site));
-    assert_eq!(ending(run), (Some(0), String::new()));
+    assert_eq!(run_from(&site, &[SECOND, "a/b"]), (Some(0), String::new()));
     assert_eq!(fs::read_to_string(site.join("a/b/ledger.txt")).unwrap().lines().count(), 600);
 }
 
@@ -26,11 +30,9 @@ fn a_folder_whose_name_is_not_utf8_is_like_any_other() {
 
 #[test]
 fn too_few_or_too_many_arguments_get_the_usage_message_and_create_nothing() {
-    let site = new_folder("usage");
-    fs::create_dir(&site).unwrap();
     for args in [&[][..], &[SECOND], &["x", "missing-marker", "crash-after-commit"]] {
-        let mut command = Command::new(env!("CARGO_BIN_EXE_parcels"));
-        let (code, complaint) = ending(spawn(command.args(args).current_dir(&site)));
+        let site = new_folder("usage");
+        let (code, complaint) = run_from(&site, args);
         assert!(complaint.starts_with("usage: parcels FOLDER"), "{complaint}");
         assert_eq!((code, fs::read_dir(&site).unwrap().count()), (Some(1), 0));
     }

@@ -13,14 +13,11 @@ fn every_parcel_is_counted_once_even_if_the_pipeline_runs_again() {
 
 #[test]
 fn a_crash_at_any_step_of_a_checkpoint_loses_and_repeats_nothing() {
-    for fault in ["crash-before-manifest", "crash-before-commit", "crash-after-commit"] {
+    for fault in CRASHES {
         let folder = new_folder(fault);
-        let crash =
-            || assert_eq!(parcels(&folder).arg(fault).output().unwrap().status.code(), Some(9));
-
-        crash(); // In the very first checkpoint.
+        crash(&folder, &[fault]); // In the very first checkpoint.
         kill_after(&folder, 4, Duration::ZERO);
-        crash(); // Partway through the parcels.
+        crash(&folder, &[fault]); // Partway through the parcels.
         assert!(finish(&folder, &[]).starts_with("resuming from checkpoint"));
     }
 }
@@ -48,7 +45,7 @@ fn a_restart_finishes_a_commit_that_was_cut_short_anywhere() {
         let ledger = folder.join("ledger.txt");
         plant(&ledger, &format!("{RELEASED}{}", &HELD[..size]));
 
-        assert_eq!(ending(spawn(parcels(&folder).arg("crash-after-commit"))).0, Some(9));
+        crash(&folder, &["crash-after-commit"]);
         assert_eq!(fs::read_to_string(ledger).unwrap(), format!("{RELEASED}{HELD}"));
     }
 }
@@ -60,11 +57,8 @@ fn drafts_that_a_crash_left_are_cleared_away_and_their_number_is_not_used_again(
     plant(&folder.join("7/tally.draft"), "junk");
 
     let printed = finish(&folder, &[]);
-    assert!(
-        printed.starts_with("checkpoint 8: ")
-            && printed.lines().next().unwrap().ends_with(" committed"),
-        "{printed}"
-    );
+    let first_commit = printed.lines().find(|line| line.ends_with(" committed")).unwrap();
+    assert!(first_commit.starts_with("checkpoint 8: "), "{printed}");
     assert!(!folder.join("7").exists());
     // The first version can lose a marker only of checkpoint 1.
     assert!(!finish(&folder, &["missing-marker"]).contains("abandoned"));

@@ -4,12 +4,12 @@ use crate::support::*;
 use std::fs;
 use std::path::{Path, PathBuf};
 
-/// Returns the counter's snapshot in the latest complete checkpoint.
-fn latest_snapshot(folder: &Path, counter: &str) -> PathBuf {
+/// Returns the folder of the latest complete checkpoint.
+fn latest_checkpoint(folder: &Path) -> PathBuf {
     let names = fs::read_dir(folder).unwrap().map(|entry| entry.unwrap().file_name());
     let complete = names.filter(|name| folder.join(name).join("manifest").exists());
     let latest = complete.map(|name| name.to_str().unwrap().parse::<u64>().unwrap()).max();
-    folder.join(latest.unwrap().to_string()).join(counter)
+    folder.join(latest.unwrap().to_string())
 }
 
 /// Expects a start to say that the snapshot is damaged, and to change nothing.
@@ -23,7 +23,7 @@ fn expect_damaged(folder: &Path, args: &[&str], snapshot: &Path, bytes: &[u8]) {
 
 /// Changes each byte of the latest snapshot in turn, and cuts it short at each. Then puts it back.
 fn damage_everywhere(folder: &Path, counter: &str, starts: &[&[&str]]) {
-    let snapshot = latest_snapshot(folder, counter);
+    let snapshot = latest_checkpoint(folder).join(counter);
     let written = fs::read(&snapshot).unwrap();
     for (at, &byte) in written.iter().enumerate() {
         // A near miss, another case, a byte that isn't UTF-8, a line's end and a digit.
@@ -53,11 +53,9 @@ fn a_restart_that_would_lose_or_overwrite_lines_is_refused_and_changes_nothing()
             None => fs::remove_file(folder.join(name)).unwrap(),
         }
 
-        let files =
-            || ["5/manifest", "5/count", "ledger.txt"].map(|file| fs::read(folder.join(file)).ok());
-        let before = files();
+        let before = contents(&folder);
         assert_eq!(ending(spawn(&mut parcels(&folder))).0, Some(1), "{name} is {text:?}");
-        assert_eq!(files(), before);
+        assert_eq!(contents(&folder), before);
     };
 
     for name in ["5/manifest", "5/count", "ledger.txt"] {
@@ -73,14 +71,8 @@ fn a_restart_that_would_lose_or_overwrite_lines_is_refused_and_changes_nothing()
 #[test]
 fn a_restart_is_refused_until_an_altered_manifest_is_put_back() {
     let folder = new_folder("altered");
-    assert_eq!(ending(spawn(parcels(&folder).arg("crash-after-commit"))).0, Some(9));
-    let mut entries = fs::read_dir(&folder).unwrap().map(|entry| entry.unwrap().path());
-    let checkpoint = entries.find(|entry| entry.join("manifest").exists()).unwrap();
-    let manifest = checkpoint.join("manifest");
-    let files = || {
-        [&manifest, &checkpoint.join("count"), &folder.join("ledger.txt")]
-            .map(|file| fs::read(file).unwrap())
-    };
+    crash(&folder, &["crash-after-commit"]);
+    let manifest = latest_checkpoint(&folder).join("manifest");
 
     let written = fs::read_to_string(&manifest).unwrap();
     let north = r#""north":[{"partition":"scans","offset":"#;
@@ -92,10 +84,10 @@ fn a_restart_is_refused_until_an_altered_manifest_is_put_back() {
         altered[at] = byte;
         fs::write(&manifest, altered).unwrap();
 
-        let before = files();
+        let before = contents(&folder);
         let complaint = refusal(&folder);
         assert!(complaint.starts_with("the manifest is damaged: "), "{complaint}");
-        assert_eq!(files(), before);
+        assert_eq!(contents(&folder), before);
     }
 
     plant(&manifest, &written);
@@ -115,7 +107,7 @@ fn a_depot_whose_position_is_missing_does_not_start_again_from_the_beginning() {
 fn a_parcel_that_is_changed_in_a_snapshot_does_not_reach_the_ledger() {
     let folder = new_folder("changed-parcel");
     finish(&folder, &[]);
-    let snapshot = latest_snapshot(&folder, "count");
+    let snapshot = latest_checkpoint(&folder).join("count");
     let written = fs::read_to_string(&snapshot).unwrap();
 
     let changed = written.strip_suffix("-199\n").unwrap().to_owned() + "-198\n";
@@ -135,7 +127,7 @@ fn any_damage_to_the_snapshot_of_a_finished_run_is_refused() {
 #[test]
 fn any_damage_to_a_snapshot_that_was_never_committed_is_refused() {
     for folder in [new_folder("damage-first"), crashed_folder("damage-later")] {
-        assert_eq!(ending(spawn(parcels(&folder).arg("crash-before-commit"))).0, Some(9));
+        crash(&folder, &["crash-before-commit"]);
         damage_everywhere(&folder, "count", &[&[], &[SECOND]]);
         finish(&folder, &[]);
     }
@@ -144,7 +136,7 @@ fn any_damage_to_a_snapshot_that_was_never_committed_is_refused() {
 #[test]
 fn any_damage_to_a_snapshot_of_the_second_version_is_refused() {
     let folder = crashed_folder("damage-second");
-    crash_second(&folder, "crash-before-commit");
+    crash(&folder, &[SECOND, "crash-before-commit"]);
     for _ in ["crashed", "finished"] {
         damage_everywhere(&folder, "tally", &[&[SECOND]]);
         finish(&folder, &[SECOND]);

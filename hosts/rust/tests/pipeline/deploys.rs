@@ -8,8 +8,8 @@ use std::time::Duration;
 fn a_deploy_survives_crashes_and_then_the_first_version_is_refused() {
     let folder = new_folder("deploy");
     finish(&folder, &[]);
-    crash_second(&folder, "crash-before-manifest");
-    crash_second(&folder, "crash-before-commit");
+    crash(&folder, &[SECOND, "crash-before-manifest"]);
+    crash(&folder, &[SECOND, "crash-before-commit"]);
     finish(&folder, &[SECOND]);
 
     let before = contents(&folder);
@@ -20,7 +20,7 @@ fn a_deploy_survives_crashes_and_then_the_first_version_is_refused() {
 #[test]
 fn a_deploy_commits_the_lines_that_the_first_version_was_holding() {
     let folder = crashed_folder("deploy-held");
-    crash_second(&folder, "crash-after-commit");
+    crash(&folder, &[SECOND, "crash-after-commit"]);
     assert_eq!(fs::read_to_string(folder.join("ledger.txt")).unwrap(), format!("{RELEASED}{HELD}"));
     assert!(finish(&folder, &[SECOND]).contains("checkpoint 5, at offsets [2, 2, 0]"));
 }
@@ -29,25 +29,25 @@ fn a_deploy_commits_the_lines_that_the_first_version_was_holding() {
 fn a_deploy_takes_over_from_a_first_version_that_stopped_partway() {
     let folder = new_folder("deploy-partway");
     kill_after(&folder, 2, Duration::ZERO);
-    assert_eq!(ending(spawn(parcels(&folder).arg("crash-before-commit"))).0, Some(9));
-    crash_second(&folder, "crash-before-manifest");
-    crash_second(&folder, "crash-before-commit");
+    crash(&folder, &["crash-before-commit"]);
+    crash(&folder, &[SECOND, "crash-before-manifest"]);
+    crash(&folder, &[SECOND, "crash-before-commit"]);
     finish(&folder, &[SECOND]);
 }
 
 #[test]
 fn the_first_version_can_come_back_until_the_second_stores_a_manifest() {
     let folder = crashed_folder("rollback");
-    crash_second(&folder, "crash-before-manifest");
+    crash(&folder, &[SECOND, "crash-before-manifest"]);
     assert!(folder.join("6/tally").exists());
     assert!(finish(&folder, &[]).starts_with("resuming from checkpoint 5,"));
 }
 
 #[test]
 fn the_second_version_can_start_in_an_empty_folder() {
-    for fault in ["crash-before-manifest", "crash-before-commit", "crash-after-commit"] {
+    for fault in CRASHES {
         let folder = new_folder(&format!("second-{fault}"));
-        crash_second(&folder, fault);
+        crash(&folder, &[SECOND, fault]);
         finish(&folder, &[SECOND]);
     }
 }

@@ -7,6 +7,8 @@ use std::time::{Duration, Instant};
 use std::{fs, thread};
 
 pub const SECOND: &str = "--second-version";
+pub const CRASHES: [&str; 3] =
+    ["crash-before-manifest", "crash-before-commit", "crash-after-commit"];
 
 pub fn parcels(folder: &Path) -> Command {
     let mut command = Command::new(env!("CARGO_BIN_EXE_parcels"));
@@ -53,9 +55,9 @@ pub fn kill_after(folder: &Path, line_count: usize, delay: Duration) {
     assert!(status.code().is_none() || status.success(), "it failed by itself: {status}");
 }
 
-/// Runs the second version until a fault crashes it.
-pub fn crash_second(folder: &Path, fault: &str) {
-    assert_eq!(ending(spawn(parcels(folder).args([SECOND, fault]))), (Some(9), String::new()));
+/// Runs the pipeline until the fault among these arguments crashes it.
+pub fn crash(folder: &Path, args: &[&str]) {
+    assert_eq!(ending(spawn(parcels(folder).args(args))), (Some(9), String::new()));
 }
 
 /// Runs the pipeline to its end, checks what it leaves, and returns what it printed.

@@ -1,8 +1,11 @@
 //! Carrying positions mustn't slow down a stage that has very many.
 
-use std::time::{Duration, Instant};
+mod timing;
+
+use std::time::Duration;
 use stet_aligner::stet::Micros;
 use stet_aligner::{start, Action, Event, Manifest, Position, Settings, Stage, Stored};
+use timing::best_time;
 
 fn depots(numbers: impl Iterator<Item = u64>, offset: u64) -> Vec<Position> {
     numbers.map(|n| Position { partition: format!("depot-{n}"), offset }).collect()
@@ -18,12 +21,13 @@ fn time_with(partitions: u64) -> Duration {
     let saved = Event::Saved { stage: "scan".into(), checkpoint: 2, positions: busy.clone() };
     let stored = Stored { manifests, checkpoints: vec![] };
 
-    let clock = Instant::now();
-    let mut aligner = start(&stages, &settings, &stored).unwrap().aligner;
-    aligner.report(&Event::Begin { now: Micros(0) }).unwrap();
-    let actions = aligner.report(&saved).unwrap();
-    aligner.report(&Event::ManifestStored(2)).unwrap();
-    let time = clock.elapsed();
+    let ((_aligner, actions), time) = best_time(0..3, |_| {
+        let mut aligner = start(&stages, &settings, &stored).unwrap().aligner;
+        aligner.report(&Event::Begin { now: Micros(0) }).unwrap();
+        let actions = aligner.report(&saved).unwrap();
+        aligner.report(&Event::ManifestStored(2)).unwrap();
+        (aligner, actions)
+    });
 
     let [Action::StoreManifest(manifest)] = &actions[..] else { panic!("no manifest") };
     assert!(manifest.positions["scan"] == [busy, quiet].concat());
@@ -37,7 +41,6 @@ fn the_setting_is_off_by_default() {
 
 #[test]
 fn the_time_for_each_partition_does_not_grow_with_their_number() {
-    let best_time = |partitions| (0..3).map(|_| time_with(partitions)).min().unwrap();
-    let (few, many) = (best_time(500), best_time(200_000));
+    let (few, many) = (time_with(500), time_with(200_000));
     assert!(many / 200_000 < few / 500 * 20, "{many:?}, against {few:?}");
 }

@@ -1,28 +1,28 @@
 //! A pipeline that keeps a long history mustn't be much slower than one that throws it away.
 
-use std::time::{Duration, Instant};
+mod timing;
+
+use std::time::Duration;
 use stet_aligner::{start, stet::Micros, Event, Manifest, Settings, Stage, Stored};
+use timing::best_time;
 
 /// About twelve days of checkpoints, at one a second.
 const HISTORY: u64 = 1_000_000;
-
-fn timed<T>(work: impl FnOnce() -> T) -> (T, Duration) {
-    let clock = Instant::now();
-    (work(), clock.elapsed())
-}
 
 /// Returns the time that a restart takes, and the best time for a checkpoint after it.
 fn times(stored: &Stored, keep: usize) -> (Duration, Duration) {
     let stages = [Stage { name: "scan".into(), inputs: vec![] }];
     let settings = Settings { timeout: Micros(1), keep, carry_positions: false };
-    let (mut aligner, restart) = timed(|| start(&stages, &settings, stored).unwrap().aligner);
+    let (mut aligner, restart) =
+        best_time([stored], |stored| start(&stages, &settings, stored).unwrap().aligner);
 
     let checkpoints = (HISTORY + 1..HISTORY + 1000).map(|checkpoint| {
         let saved = Event::Saved { stage: "scan".into(), checkpoint, positions: vec![] };
-        let events = [Event::Begin { now: Micros(0) }, saved, Event::ManifestStored(checkpoint)];
-        timed(|| events.map(|event| aligner.report(&event).unwrap())).1
+        [Event::Begin { now: Micros(0) }, saved, Event::ManifestStored(checkpoint)]
     });
-    (restart, checkpoints.min().unwrap())
+    let (_, checkpoint) =
+        best_time(checkpoints, |events| events.map(|event| aligner.report(&event).unwrap()));
+    (restart, checkpoint)
 }
 
 #[test]

@@ -1,8 +1,11 @@
 //! Looking for a repeated partition mustn't slow down a stage that has very many.
 
-use std::time::{Duration, Instant};
+mod timing;
+
+use std::time::Duration;
 use stet_aligner::stet::{Error, Micros};
 use stet_aligner::{start, Aligner, Event, Position, Refusal, Settings, Stage, Stored};
+use timing::best_time;
 
 fn begun() -> Aligner {
     let stages = [Stage { name: "scan".into(), inputs: vec![] }];
@@ -17,19 +20,16 @@ fn saved(depots: impl Iterator<Item = u64>) -> Event {
     Event::Saved { stage: "scan".into(), checkpoint: 1, positions: positions.collect() }
 }
 
-fn best_time(partitions: u64) -> Duration {
+/// Returns the time for a `Saved` that lists this many partitions.
+fn time_with(partitions: u64) -> Duration {
     let event = saved(0..partitions);
-    let times = (0..5).map(|_| {
-        let (mut aligner, clock) = (begun(), Instant::now());
-        aligner.report(&event).unwrap();
-        clock.elapsed()
-    });
-    times.min().unwrap()
+    let mut aligners = [(); 5].map(|()| begun());
+    best_time(&mut aligners, |aligner| aligner.report(&event).unwrap()).1
 }
 
 #[test]
 fn the_time_for_each_partition_does_not_grow_with_their_number() {
-    let (few, many) = (best_time(500), best_time(200_000));
+    let (few, many) = (time_with(500), time_with(200_000));
     assert!(many / 200_000 < few / 500 * 20, "{many:?}, against {few:?}");
 }
 

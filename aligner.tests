@@ -1,4 +1,5 @@
 import ./manifest { Manifest }
+import ./tests/helpers { pipeline, positions, save_stages }
 
 // Two depots feed a counter, which feeds a ledger.
 const depots: List<Stage> = [
@@ -23,20 +24,13 @@ fn begun() -> Aligner {
   aligner
 }
 
-fn scans(offset: u64) -> List<Position> { [Position { partition: "scans", offset }] }
-
 const from_scan = Input { stage: "count", from: "scan" }
 
 // Returns an aligner for a scanner and a counter, whose first checkpoint has just begun.
 fn begun_pair() -> Aligner {
-  stages = [Stage { name: "scan", inputs: [] }, Stage { name: "count", inputs: ["scan"] }]
-  var aligner = start(stages, Settings { timeout: 30s }, Stored {}).aligner
+  var aligner = start(pipeline(["scan"]), Settings { timeout: 30s }, Stored {}).aligner
   _ = aligner.report(:begin(0s))
   aligner
-}
-
-fn positions_at(pairs: [(Text, u64)]) -> List<Position> {
-  pairs.map(((partition, offset)) => Position { partition, offset })
 }
 
 fn Aligner.deliver_markers(edit self, checkpoint: Checkpoint) {
@@ -45,15 +39,10 @@ fn Aligner.deliver_markers(edit self, checkpoint: Checkpoint) {
   }
 }
 
-fn Aligner.save_everywhere(edit self, checkpoint: Checkpoint) {
-  @deliver_markers(checkpoint)
-  for stage in depots { _ = @report(:saved(stage.name, checkpoint, [])) }
-}
-
 // Takes a whole checkpoint, and returns the actions that follow its completion.
 fn Aligner.complete(edit self, checkpoint: Checkpoint) -> List<Action> {
   _ = @report(:begin(0s))
-  @save_everywhere(checkpoint)
+  _ = save_stages(edit self, depots, checkpoint)
   @report(:manifest_stored(checkpoint))
 }
 
@@ -112,14 +101,18 @@ test "output is committed once every stage has saved and the manifest is stored"
   var aligner = begun()
   aligner.deliver_markers(1)
   expect aligner.report(:saved("ledger", 1, [])) == []
-  expect aligner.report(:saved("north", 1, scans(40))) == []
+  expect aligner.report(:saved("north", 1, positions("scans=40"))) == []
   expect aligner.report(:saved("count", 1, [])) == []
   expect aligner.report(:manifest_stored(1)) fails :no_manifest(1)
 
-  positions: Map<Text, List<Position>> =
-    Map.of_pairs([("north", scans(40)), ("south", scans(7)), ("count", []), ("ledger", [])])
-  manifest = Manifest { checkpoint: 1, positions }
-  expect aligner.report(:saved("south", 1, scans(7))) == [:store_manifest(manifest)]
+  listed: Map<Text, List<Position>> = Map.of_pairs([
+    ("north", positions("scans=40")),
+    ("south", positions("scans=7")),
+    ("count", []),
+    ("ledger", []),
+  ])
+  manifest = Manifest { checkpoint: 1, positions: listed }
+  expect aligner.report(:saved("south", 1, positions("scans=7"))) == [:store_manifest(manifest)]
   expect aligner.report(:begin(0s)) fails :busy(1)
 
   expect aligner.report(:manifest_stored(2)) fails :no_manifest(2)
@@ -145,7 +138,7 @@ test "a report about a stage or an input that doesn't exist is refused, and dist
   aligner.expect_strangers_refused()
   expect aligner.report(:marker_arrived(from_south, 2)) == [:save("count", 2), :resume(from_north)]
 
-  aligner.save_everywhere(2)
+  _ = save_stages(edit aligner, depots, 2)
   aligner.expect_strangers_refused()
   expect aligner.report(:manifest_stored(2)) == [:commit(2), :delete(1)]
 }
@@ -158,28 +151,28 @@ test "a failed save of a checkpoint that hasn't begun is refused" {
 
 test "a snapshot may be reported again, but not with other positions" {
   var aligner = begun()
-  aligner.save_everywhere(1)
+  _ = save_stages(edit aligner, depots, 1)
   expect aligner.report(:saved("north", 1, [])) == []
-  expect aligner.report(:saved("north", 1, scans(41))) fails :already_saved("north", 1)
+  expect aligner.report(:saved("north", 1, positions("scans=41"))) fails :already_saved("north", 1)
 }
 
 test "two positions for one partition are refused, and the stage may report again" {
   var aligner = begun_pair()
-  repeats = positions_at([("a", 1), ("b", 2), ("b", 2), ("a", 3)])
+  repeats = positions("a=1 b=2 b=2 a=3")
   expect aligner.report(:saved("scan", 1, repeats)) fails :repeated_partition("scan", "b")
 
-  scan = positions_at([("a", 3), ("A", 2)])
+  scan = positions("a=3 A=2")
   expect aligner.report(:saved("scan", 1, scan)) == []
   expect aligner.report(:marker_arrived(from_scan, 1)) == [:save("count", 1)]
 
-  count = positions_at([("a", 7)])
+  count = positions("a=7")
   manifest = Manifest { checkpoint: 1, positions: Map.of_pairs([("scan", scan), ("count", count)]) }
   expect aligner.report(:saved("count", 1, count)) == [:store_manifest(manifest)]
 }
 
 test "a repeated partition matters only in a snapshot that would count, and the deadline runs on" {
   var aligner = begun_pair()
-  repeats = positions_at([("a", 1), ("a", 2)])
+  repeats = positions("a=1 a=2")
   expect aligner.report(:saved("count", 1, repeats)) fails :not_told_to_save("count", 1)
   expect aligner.report(:saved("scan", 1, repeats)) fails :repeated_partition("scan", "a")
   expect aligner.report(:tick(30s)) == [:abandoned(1, :timed_out(["count", "scan"])), :delete(1)]
@@ -188,7 +181,7 @@ test "a repeated partition matters only in a snapshot that would count, and the 
 
 test "a repeated partition from a stage that has saved is treated as any other second report" {
   var aligner = begun_pair()
-  repeats = positions_at([("a", 1), ("a", 1)])
+  repeats = positions("a=1 a=1")
   _ = aligner.report(:saved("scan", 1, repeats[..1]))
   expect aligner.report(:saved("scan", 1, repeats)) fails :already_saved("scan", 1)
 
@@ -290,7 +283,7 @@ test "what's left of an abandoned checkpoint doesn't disturb the next" {
 
 test "a checkpoint can't be abandoned once its manifest may be in storage" {
   var aligner = begun()
-  aligner.save_everywhere(1)
+  _ = save_stages(edit aligner, depots, 1)
   expect aligner.deadline() is none
   expect aligner.report(:tick(24h)) == []
   expect aligner.report(:save_failed("count", 1)) fails :already_saved("count", 1)

@@ -1,19 +1,15 @@
-import ./aligner { Aligner, Settings, Start, start, start_with_plan }
+import ./aligner { Settings, Start, start, start_with_plan }
 import ./assignment { Assignment }
 import ./manifest { Position }
 import ./protocol { Checkpoint }
 import ./recovery { Stored }
-import ./topology { Input, Stage }
+import ./tests/helpers { pipeline, save_stages }
+import ./topology { Stage }
 
 const settings = Settings { timeout: 10s }
 const d1 = Position { partition: "d1", offset: 1200 }
 const d2 = Position { partition: "d2", offset: 900 }
 const d3 = Position { partition: "d3", offset: 50 }
-
-// Returns some sources, and a counter that reads them all.
-fn pipeline(sources: List<Text>, counter: Str = "count") -> List<Stage> {
-  sources.map(name => Stage { name, inputs: [] }) + [Stage { name: counter, inputs: sources }]
-}
 
 const old_stages = pipeline(["north", "south"])
 const new_stages = pipeline(["north", "south", "east"], "tally")
@@ -50,17 +46,9 @@ fn gets(snapshots: List<Text>, positions: List<Position> = []) -> Assignment {
 }
 
 // Has each stage save the positions that it was given, and returns the manifest.
-fn Start.finish_checkpoint(edit self, stages: [Stage], checkpoint: Checkpoint) -> Manifest {
-  for stage in stages {
-    for from in stage.inputs {
-      _ = @aligner.report(:marker_arrived(Input { stage: stage.name, from }, checkpoint))
-    }
-
-    saved = @aligner.report(:saved(stage.name, checkpoint, @assignments[stage.name].positions))
-    if saved is [:store_manifest(manifest)] { return manifest }
-  }
-
-  panic("no manifest")
+fn Start.save_as_given(edit self, stages: [Stage], checkpoint: Checkpoint) -> Manifest {
+  given = Map.of(stages, stage => (stage.name, @assignments[stage.name].positions))
+  save_stages(edit @aligner, stages, checkpoint, given)
 }
 
 test "a deploy adds a stage, moves a position to it and renames another" {
@@ -75,7 +63,7 @@ test "a deploy adds a stage, moves a position to it and renames another" {
 
   _ = started.aligner.report(:begin(0s))
   expect started.aligner.report(:saved("count", 13, [])) fails :unknown_stage("count")
-  thirteen = started.finish_checkpoint(new_stages, 13)
+  thirteen = started.save_as_given(new_stages, 13)
   expect thirteen.checkpoint == 13 and thirteen.version == 1
   expect thirteen.positions.keys().sorted() == ["east", "north", "south", "tally"]
   expect started.aligner.report(:manifest_stored(13)) == [:commit(13), :delete(12)]
@@ -92,7 +80,7 @@ test "until a deploy's first manifest is stored, either pipeline can restart" {
 test "once a deploy's first manifest is stored, its plan doesn't apply again" {
   var started = deploy(new_stages, expansion)
   _ = started.aligner.report(:begin(0s))
-  manifests = [twelve(), started.finish_checkpoint(new_stages, 13)]
+  manifests = [twelve(), started.save_as_given(new_stages, 13)]
 
   var again = each(
     deploy(new_stages, expansion, manifests),
@@ -107,7 +95,7 @@ test "once a deploy's first manifest is stored, its plan doesn't apply again" {
   ])
 
   _ = again.aligner.report(:begin(0s))
-  expect again.finish_checkpoint(new_stages, 14).version == 1
+  expect again.save_as_given(new_stages, 14).version == 1
   expect deploy(new_stages, expansion, manifests, version: 3) fails :wrong_version(1)
 }
 
@@ -235,7 +223,7 @@ test "with empty storage, the changes are ignored and the first manifest has the
   expect first.assignments == Map.of(old_stages, stage => (stage.name, gets([])))
 
   _ = first.aligner.report(:begin(0s))
-  expect first.finish_checkpoint(old_stages, 1).version == 1
+  expect first.save_as_given(old_stages, 1).version == 1
 }
 
 test "a plan that sends everything where it would have gone changes only the version" {
@@ -249,7 +237,7 @@ test "a plan that sends everything where it would have gone changes only the ver
   ])
 
   _ = started.aligner.report(:begin(0s))
-  expect started.finish_checkpoint(old_stages, 13).version == 1
+  expect started.save_as_given(old_stages, 13).version == 1
 }
 
 test "the first stage that's added, or else removed, is named with or without changes" {
@@ -275,6 +263,6 @@ test "a restart can resume from checkpoint 0, though no run begins one" {
   expect started.aligner.report(:saved("north", 0, [])) fails :not_begun(0)
 
   expect started.aligner.report(:begin(0s)) == [:save("north", 1), :save("south", 1)]
-  _ = started.finish_checkpoint(old_stages, 1)
+  _ = started.save_as_given(old_stages, 1)
   expect started.aligner.report(:manifest_stored(1)) == [:commit(1), :delete(0)]
 }

@@ -1,17 +1,12 @@
 import ./aligner { Settings, Start, start }
 import ./assignment { Assignment }
-import ./manifest { Position }
 import ./retention { KeepCount }
-import ./topology { Input, Stage }
+import ./tests/helpers { depot_manifest, pipeline, positions, save_stages }
 
-const stages: List<Stage> = [
-  Stage { name: "scan", inputs: [] },
-  Stage { name: "count", inputs: ["scan"] },
-]
+const stages = pipeline(["scan"])
 
 fn manifest_of(checkpoint: Checkpoint, names: List<Text> = ["scan", "count"]) -> Manifest {
-  positions: List<Position> = [Position { partition: "scans", offset: checkpoint }]
-  Manifest { checkpoint, positions: Map.of(names, name => (name, positions)) }
+  Manifest { checkpoint, positions: Map.of(names, name => (name, positions("scans={checkpoint}"))) }
 }
 
 fn restart(manifests: [Manifest], checkpoints: [Checkpoint] = [], keep: KeepCount = 1) -> Start {
@@ -25,9 +20,9 @@ test "a first run starts from the beginning" {
 }
 
 test "a restart gives each stage its own snapshot and positions" {
-  positions: List<Position> = [Position { partition: "scans", offset: 2 }]
+  own = positions("scans=2")
   expect restart([manifest_of(2), manifest_of(1)]).assignments
-    == Map.of(stages, stage => (stage.name, Assignment { snapshots: [stage.name], positions }))
+    == Map.of(stages, stage => (stage.name, Assignment { snapshots: [stage.name], positions: own }))
 }
 
 test "a restart resumes from the latest manifest, commits it again and clears away the rest" {
@@ -44,8 +39,7 @@ test "the checkpoints that a restart keeps stay until newer ones push them out" 
   expect aligner.report(:save_failed("scan", 5)) fails :already_saved("scan", 5)
 
   _ = aligner.report(:begin(0s))
-  _ = aligner.report(:marker_arrived(Input { stage: "count", from: "scan" }, 9))
-  for stage in stages { _ = aligner.report(:saved(stage.name, 9, [])) }
+  _ = save_stages(edit aligner, stages, 9)
   expect aligner.report(:manifest_stored(9)) == [:commit(9), :delete(5)]
 }
 
@@ -77,15 +71,14 @@ test "only the latest manifest has to fit, and its stages may be in any order" {
 }
 
 test "a pipeline that upgrades resumes from its old manifest, even one that repeats a partition" {
-  first = Position { partition: "depot-7", offset: 1200 }
-  (text, scan): (Text, List<Position>) = each(
+  (text, scan) = each(
     (
       `{"checkpoint":12,"positions":{"count":[],"scan":[{"partition":"depot-7","offset":1200}]}}`,
-      [first],
+      positions("depot-7=1200"),
     ),
     (
       `{"checkpoint":12,"positions":{"count":[],"scan":[{"partition":"depot-7","offset":1200},{"partition":"depot-7","offset":900}]}}`,
-      [first, Position { ..first, offset: 900 }],
+      positions("depot-7=1200 depot-7=900"),
     ),
   )
   again = restart([Manifest.decode(text)], [12])
@@ -99,9 +92,7 @@ test "a run's manifests keep the version of the one that it resumed from" {
   manifests = [Manifest { ..manifest_of(1), version: 9 }, Manifest { ..manifest_of(2), version: 4 }]
   var aligner = restart(manifests).aligner
   _ = aligner.report(:begin(0s))
-  _ = aligner.report(:marker_arrived(Input { stage: "count", from: "scan" }, 3))
-  _ = aligner.report(:saved("scan", 3, []))
-  expect aligner.report(:saved("count", 3, [])) is [:store_manifest(Manifest { version: 4, .. })]
+  expect save_stages(edit aligner, stages, 3).version == 4
 }
 
 test "manifests that differ only in their versions conflict" {
@@ -110,28 +101,13 @@ test "manifests that differ only in their versions conflict" {
 }
 
 test "a manifest whose write timed out is tried again, or has its fate settled before a restart" {
-  depots = [
-    Stage { name: "north", inputs: [] },
-    Stage { name: "south", inputs: [] },
-    Stage { name: "count", inputs: ["north", "south"] },
-  ]
-  positions: Map<Text, List<Position>> = Map.of_pairs([
-    ("north", [Position { partition: "d2", offset: 900 }]),
-    ("south", [Position { partition: "d3", offset: 50 }]),
-    ("count", []),
-  ])
-  twelve = Manifest { checkpoint: 12, positions }
-  thirteen = Manifest { checkpoint: 13, positions }
+  depots = pipeline(["north", "south"])
+  (twelve, thirteen) = (depot_manifest(12, "d2=900"), depot_manifest(13, "d2=900"))
   settings = Settings { timeout: 10s }
 
   var aligner = start(depots, settings, Stored { manifests: [twelve], checkpoints: [12] }).aligner
   _ = aligner.report(:begin(0s))
-  for from in ["north", "south"] {
-    _ = aligner.report(:saved(from, 13, positions[from]))
-    _ = aligner.report(:marker_arrived(Input { stage: "count", from }, 13))
-  }
-
-  expect aligner.report(:saved("count", 13, [])) == [:store_manifest(thirteen)]
+  expect save_stages(edit aligner, depots, 13, thirteen.positions) == thirteen
   expect aligner.report(:tick(1h)) == []
   expect aligner.report(:manifest_stored(13)) == [:commit(13), :delete(12)]
 

@@ -2,13 +2,18 @@
 //! However often it's killed and run again, each parcel ends up there exactly once. That holds
 //! across a deploy of its second version too, which has a third depot.
 
+mod checkpoints;
+mod folder;
 mod hub;
+mod ledger;
 mod stages;
-mod storage;
 mod tally;
 mod version;
 
+use checkpoints::Checkpoints;
+use folder::Folder;
 use hub::{Hub, COORDINATOR};
+use ledger::Ledger;
 use stages::{first_offset, run_counter, run_depot, PARCELS_PER_DEPOT};
 use std::ffi::OsStr;
 use std::sync::mpsc::{channel, Receiver};
@@ -16,7 +21,6 @@ use std::sync::{Mutex, MutexGuard};
 use std::time::{Duration, Instant};
 use std::{env, panic, process, thread};
 use stet_aligner::{start_with_plan, stet::Error, Action, Event, Input, Refusal, Settings};
-use storage::Storage;
 use tally::Tally;
 use version::Version;
 
@@ -49,9 +53,12 @@ impl Fault {
     }
 }
 
-struct Pipeline {
+struct Pipeline<'a> {
     hub: Mutex<Hub>,
-    storage: Mutex<Storage>,
+    folder: &'a Folder,
+    /// The lock keeps a checkpoint from being deleted in the middle of a write to it.
+    checkpoints: Mutex<Checkpoints<'a>>,
+    ledger: Ledger<'a>,
     counter: &'static str,
     fault: Option<Fault>,
     /// The checkpoint whose marker `MissingMarker` loses.
@@ -79,11 +86,12 @@ fn exit_on_error(result: Result<()>) {
     }
 }
 
-fn run(folder: &OsStr, version: Version, fault: Option<Fault>) -> Result<()> {
+fn run(path: &OsStr, version: Version, fault: Option<Fault>) -> Result<()> {
     let (depots, counter) = (version.depots(), version.counter());
-    let storage = Storage::open(folder.into())?;
+    let folder = &Folder::open(path.into())?;
+    let (checkpoints, ledger) = (Checkpoints::new(folder), Ledger::new(folder));
     // Either version may have to clear away what the other left.
-    let stored = storage.list(&Version::ALL.map(Version::stages).concat())?;
+    let stored = checkpoints.list(&Version::ALL.map(Version::stages).concat())?;
     let settings = Settings { timeout: TIMEOUT.into(), keep: 1, carry_positions: false };
     let started = start_with_plan(&version.stages(), &settings, &stored, version.plan().as_ref())?;
 
@@ -92,18 +100,19 @@ fn run(folder: &OsStr, version: Version, fault: Option<Fault>) -> Result<()> {
     let (mut tally, mut snapshot) = (Tally::default(), counter);
     if let Some(manifest) = started.resume_from {
         snapshot = &started.assignments[counter].snapshots[0];
-        tally = Tally::decode(&storage.read(manifest.checkpoint, snapshot)?)?;
+        tally = Tally::decode(&checkpoints.read_snapshot(manifest.checkpoint, snapshot)?)?;
         println!("resuming from checkpoint {}, at offsets {offsets:?}", manifest.checkpoint);
     }
-    storage.check_ledger(tally.ledger_offset, &tally.held, tally.count)?;
+    ledger.check(tally.ledger_offset, &tally.held, tally.count)?;
 
     let unlucky_checkpoint = match version {
         Version::First => 1,
         // A deploy's numbers go on from those in storage.
         Version::Second => stored.checkpoints.iter().max().map_or(1, |last| last.saturating_add(1)),
     };
-    let (hub, storage) = (Hub::new(started.aligner).into(), storage.into());
-    let pipeline = &Pipeline { hub, storage, counter, fault, unlucky_checkpoint };
+    let (hub, checkpoints) = (Hub::new(started.aligner).into(), checkpoints.into());
+    let pipeline =
+        &Pipeline { hub, folder, checkpoints, ledger, counter, fault, unlucky_checkpoint };
     for action in started.actions {
         pipeline.carry_out(action, snapshot)?;
     }
@@ -126,13 +135,13 @@ fn run(folder: &OsStr, version: Version, fault: Option<Fault>) -> Result<()> {
     Ok(())
 }
 
-impl Pipeline {
+impl<'a> Pipeline<'a> {
     fn hub(&self) -> MutexGuard<'_, Hub> {
         self.hub.lock().expect("a panic ends the process")
     }
 
-    fn storage(&self) -> MutexGuard<'_, Storage> {
-        self.storage.lock().expect("a panic ends the process")
+    fn checkpoints(&self) -> MutexGuard<'_, Checkpoints<'a>> {
+        self.checkpoints.lock().expect("a panic ends the process")
     }
 
     /// Takes checkpoints until one covers every parcel.
@@ -148,7 +157,7 @@ impl Pipeline {
             }
 
             thread::sleep(INTERVAL);
-            self.storage().check_present()?;
+            self.folder.check_present()?;
             for action in chores.try_iter() {
                 if let Action::StoreManifest(manifest) = &action {
                     let mut positions = manifest.positions.values().flatten();
@@ -157,7 +166,7 @@ impl Pipeline {
                 self.carry_out(action, self.counter)?;
             }
         }
-        self.storage().check_present()
+        self.folder.check_present()
     }
 
     /// A commit reads `snapshot`, which is the name that the counter had at that checkpoint.
@@ -165,18 +174,19 @@ impl Pipeline {
         match action {
             Action::StoreManifest(manifest) => {
                 self.crash_if(Fault::CrashBeforeManifest);
-                self.storage().write(manifest.checkpoint, "manifest", &manifest.encode()?)?;
+                self.checkpoints().write_manifest(&manifest)?;
                 self.crash_if(Fault::CrashBeforeCommit);
                 self.hub().report(Event::ManifestStored(manifest.checkpoint))?;
             }
             Action::Commit(checkpoint) => {
-                let tally = Tally::decode(&self.storage().read(checkpoint, snapshot)?)?;
-                self.storage().publish(tally.ledger_offset, &tally.held)?;
+                let tally =
+                    Tally::decode(&self.checkpoints().read_snapshot(checkpoint, snapshot)?)?;
+                self.ledger.publish(tally.ledger_offset, &tally.held)?;
                 self.crash_if(Fault::CrashAfterCommit);
                 self.hub().deliver(self.counter, action); // It can stop holding those lines.
                 println!("checkpoint {checkpoint}: {} parcels committed", tally.count);
             }
-            Action::Delete(checkpoint) => self.storage().delete(checkpoint)?,
+            Action::Delete(checkpoint) => self.checkpoints().delete(checkpoint)?,
             Action::Abandoned { checkpoint, reason } => {
                 println!("checkpoint {checkpoint}: abandoned, {reason:?}");
             }
@@ -193,7 +203,7 @@ impl Pipeline {
     }
 
     fn save(&self, stage: String, checkpoint: u64, snapshot: &str) -> Result<()> {
-        let event = match self.storage().write(checkpoint, &stage, snapshot) {
+        let event = match self.checkpoints().write_snapshot(checkpoint, &stage, snapshot) {
             Ok(()) => Event::Saved { stage, checkpoint, positions: vec![] },
             Err(error) => {
                 eprintln!("{stage} couldn't save: {error}");

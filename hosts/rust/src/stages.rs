@@ -1,10 +1,11 @@
 //! The depots and the counter, each of which runs on a thread of its own.
 
+use crate::pipeline::Pipeline;
 use crate::tally::Tally;
-use crate::{Fault, Pipeline, Result};
+use crate::Result;
 use std::sync::mpsc::{Receiver, RecvTimeoutError, Sender};
 use std::time::Duration;
-use stet_aligner::{Action, Assignment, Event, Input, Position};
+use stet_aligner::{Action, Event, Input, Position};
 
 pub const PARCELS_PER_DEPOT: u64 = 200;
 const POLL: Duration = Duration::from_millis(1);
@@ -15,15 +16,6 @@ pub enum Message {
     End,
 }
 
-/// Only a new depot starts from 0. Any other would scan its parcels twice.
-pub fn first_offset(assignment: &Assignment) -> Result<u64> {
-    match assignment.positions.first() {
-        Some(position) => Ok(position.offset),
-        None if assignment.snapshots.is_empty() => Ok(0),
-        None => Err("the latest checkpoint lacks a depot's position".into()),
-    }
-}
-
 /// Scans a parcel each millisecond. A real depot would read a log that it can replay.
 pub fn run_depot(
     pipeline: &Pipeline,
@@ -32,12 +24,12 @@ pub fn run_depot(
     mailbox: Receiver<Action>,
     output: Sender<Message>,
 ) -> Result<()> {
-    let mut is_stalled = name == "south" && pipeline.fault == Some(Fault::MissingMarker);
+    let mut is_stalled = pipeline.saboteur.stalls(name);
     let mut has_ended = false;
     loop {
         match mailbox.recv_timeout(POLL) {
             Ok(Action::Save { checkpoint, .. })
-                if is_stalled && checkpoint == pipeline.unlucky_checkpoint => {}
+                if is_stalled && pipeline.saboteur.loses_marker(checkpoint) => {}
             Ok(Action::Save { checkpoint, .. }) => {
                 is_stalled = false;
                 if !has_ended {
@@ -83,7 +75,7 @@ pub fn run_counter(
             Ok(Action::Resume(input)) => paused.retain(|other| *other != input),
             Ok(Action::Save { stage, checkpoint }) => {
                 held_at_save = tally.held.len();
-                pipeline.save(stage, checkpoint, &tally.encode())?;
+                save_tally(pipeline, &tally, stage, checkpoint)?;
             }
             Ok(Action::Commit(_)) => {
                 tally.held.drain(..held_at_save);
@@ -103,6 +95,18 @@ pub fn run_counter(
             }
         }
     }
+}
+
+fn save_tally(pipeline: &Pipeline, tally: &Tally, stage: String, checkpoint: u64) -> Result<()> {
+    let snapshot = tally.encode();
+    let event = match pipeline.checkpoints().write_snapshot(checkpoint, &stage, &snapshot) {
+        Ok(()) => Event::Saved { stage, checkpoint, positions: vec![] },
+        Err(error) => {
+            eprintln!("{stage} couldn't save: {error}");
+            Event::SaveFailed { stage, checkpoint }
+        }
+    };
+    Ok(pipeline.hub().report(event)?)
 }
 
 fn handle(pipeline: &Pipeline, tally: &mut Tally, input: Input, message: Message) -> Result<()> {

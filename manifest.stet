@@ -50,7 +50,8 @@ pub data Manifest {
   // The version of the plan that the checkpoint was taken under. Store it with the rest, or a
   // restart may apply that plan again.
   version: Version = 0,
-  // Every stage, with the positions that it reported when it saved.
+  // Every stage, with the positions that it listed when it saved. With `carry_positions`, those
+  // are followed by the ones that it had and left out.
   positions: Map<Text, List<Position>>,
 }
 
@@ -59,7 +60,8 @@ pub spec fn Manifest.has_position(self, stage: Str, partition: Str) -> Bool {
     and positions.any(position => position.partition == partition)
 }
 
-// Version 0 is left out, so that a pipeline can go back to the release before until it has a plan.
+// Version 0 is left out, so that a pipeline with no plan can go back to a release that has
+// checksums but no plans, which would refuse the field.
 Manifest is Json {
   is_saved = true
   omits_defaults = true
@@ -71,7 +73,8 @@ pub DamagedManifest is Shown {
   fn text(self) -> Text { "the manifest is damaged: {@detail}" }
 }
 
-// The stored form is {"manifest":BODY,"crc32":"89abcdef"}. Earlier releases stored just the body.
+// The stored form is {"manifest":BODY,"crc32":"89abcdef"}. The releases from before checksums
+// stored just the body.
 const opening = `{"manifest":`
 const checksum_label = `,"crc32":"`
 const closing_size = closing("").size
@@ -82,8 +85,8 @@ export fn Manifest.encode(self) -> Text {
   "{opening}{body}{closing(body)}"
 }
 
-// Reads what `encode` wrote, in this release or an earlier one. Don't skip a damaged manifest,
-// since its output may be committed.
+// Reads what `encode` wrote in any release, even one from before checksums. Don't skip a damaged
+// manifest, since its output may be committed.
 export fn Manifest.decode(bytes: [u8]) -> Manifest fails DamagedManifest {
   text = bytes.trim_end()  // A pipeline may have stored it as a line.
   if has_checksum(text) { return parse(checked_body(text)) }

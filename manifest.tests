@@ -14,14 +14,14 @@ test "the stored form stays as it is" {
     == `{"manifest":{"checkpoint":12,"positions":{"count":[],"scan":[{"partition":"depot-7","offset":1200}]}},"crc32":"6d22db77"}`
 }
 
-test "the form that earlier releases wrote still reads back" {
+test "the form from before checksums still reads back" {
   manifest = Manifest.decode(sample)
   expect manifest.checkpoint == 7
   expect manifest.positions["scan"] == [Position { partition: "a", offset: u64.max_value() }]
   expect json.encode(manifest) == sample
 }
 
-test "any manifest in the earlier form reads back the same" (manifest: Manifest) {
+test "any manifest in the form from before checksums reads back the same" (manifest: Manifest) {
   earlier = Manifest { ..manifest, version: 0 }
   expect Manifest.decode(json.encode(earlier)) == earlier
 }

@@ -18,6 +18,9 @@ pub type Event =
   // A stage's snapshot is durable, with all the output that the stage hadn't yet committed. A
   // source gives the positions at which it sent the marker. With `carry_positions`, it may leave
   // out those that haven't changed since it last listed them, or since the start gave them.
+  // Decide what to leave out as you report, and not as you capture the state, since an offset
+  // counts as listed only once its `saved` is accepted. An earlier snapshot may have failed, or
+  // may still be being written.
   | saved(stage: Text, checkpoint: Checkpoint, positions: List<Position>)
   // A stage couldn't save, or knows that it won't be able to.
   | save_failed(stage: Text, checkpoint: Checkpoint)

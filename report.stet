@@ -67,8 +67,8 @@ export fn Aligner.report(edit self, event: Event) -> List<Action> fails Refusal 
     succeeds and result is [:store_manifest(_)]
   }
 
-  // A manifest comes once. It has the run's version, and every stage with the positions it
-  // reported.
+  // A manifest comes once. It has the run's version, and every stage with the positions that it
+  // listed. Carried positions may follow those, but only with `carry_positions`.
   claim if succeeds {
     every action in result {
       if action is :store_manifest(manifest) {

@@ -23,8 +23,8 @@ impl Tally {
     fn parse(bytes: &[u8]) -> Option<Tally> {
         let text = str::from_utf8(bytes).ok()?;
         let (first_line, rest) = text.split_once('\n')?;
-        // Earlier releases wrote just the body, which begins with a number. A header that doesn't
-        // match is never a number, so it's refused below.
+        // Before it had checksums, the sample wrote just the body, which begins with a number. A
+        // header that doesn't match is never a number, so it's refused below.
         let body = if first_line == header(rest) { rest } else { text };
 
         let (count, body) = body.split_once('\n')?;

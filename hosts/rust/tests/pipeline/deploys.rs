@@ -1,4 +1,4 @@
-//! The second version takes over from the first, and from what earlier releases of the sample left.
+//! The second version takes over from the first, and both from a sample that had no checksums.
 
 use crate::support::*;
 use std::fs;

@@ -29,39 +29,49 @@ None.
 
 ## Other rules
 - The library numbers the checkpoints, going on from the highest number in storage, or from 1.
-- A stage that has run out of input still saves. An input is live until it's reported as ended.
+- A stage that has run out of input still saves.
 - The timeout can't be turned off.
 - A pipeline has no cycles, and at most one stream from one stage to another.
-- Until every stage has saved, `SaveFailed` from any stage abandons the checkpoint, even if that stage
-  wasn't yet told to save, or had reported `Saved`.
+- `SaveFailed` abandons a checkpoint even if its stage wasn't yet told to save, or had reported `Saved`.
 - Once every stage has saved, a checkpoint has no deadline and `SaveFailed` is refused, since its
   manifest may already be in storage.
 - Only a tick enforces the deadline, so a late checkpoint that finishes before one still counts.
 - A repeated marker or end of input is ignored, as is a marker of a checkpoint that's over.
 - A repeated `Saved` or `ManifestStored` is ignored while its checkpoint is kept. But while it's under
   way, a second `Saved` with other positions is refused.
-- `Saved` or `SaveFailed` for a deleted checkpoint is answered with another `Delete`.
 - A marker or a snapshot from a stage that wasn't told to save the current checkpoint is refused, and
   so is a marker on an input that has ended.
 - A restart makes every input live again, so a source that had finished ends its streams again.
-- A restart compares only the stages' names, so the streams between them may change without a plan.
+- The streams between the stages may change at a restart, without a plan.
 - Any stage may have positions, and a source needn't. Partitions' names are compared exactly, and two
   stages may use the same one.
-- A `Saved` that would count as its stage's snapshot is refused as `RepeatedPartition` if it lists a
-  partition twice, even at one offset, or leaves out one that's carried with different offsets. That
-  names the listed one whose second mention comes first, or else the first of those left out, in the
-  order that the stage had them. Every other answer to a `Saved` takes priority. A repeat is accepted
-  in a stored manifest, whose restart returns both positions, and in a `Saved` for a checkpoint that's
-  over. The two are carried as one if their offsets are the same. A plan moves or retires them
-  together, and they don't clash with each other.
+
+## Repeated partitions
+A `Saved` that would count as its stage's snapshot is refused as `RepeatedPartition` if it lists a
+partition twice, even at one offset, or leaves out one that's carried with different offsets. That
+names the listed one whose second mention comes first, or else the first of those left out, in the
+order that the stage had them. Every other answer to a `Saved` takes priority.
+
+A repeat is accepted in a stored manifest, whose restart returns both positions, and in a `Saved` for
+a checkpoint that's over. The two are carried as one if their offsets are the same. A plan moves or
+retires them together, and they don't clash with each other.
 
 ## Carrying positions
+- A stage's positions in a manifest are those that it lists, in that order, followed by those that it
+  left out, in their earlier order.
+- A listed offset is taken even if it's lower than before, and a second `Saved` is compared with the
+  first as they were listed.
 - A `Saved` for a checkpoint that never completes changes offsets, but not their order. A partition
   that's new in it goes after the others.
-- A `Saved` that comes after its checkpoint was abandoned counts too, unless one from that stage was
-  already accepted for that checkpoint or a later one, or an earlier run began it.
 
-## Plans
+## Starts and plans
+- An assignment lists its snapshots in order of name, and its positions by their old stage's name and
+  then as stored.
+- A start's refusals come in this order: a bad pipeline, `ConflictingManifests`, `WrongVersion`,
+  `BadChange`, `StageAdded`, `StageRemoved`, `PositionLost` and `PartitionClash`.
+- `BadChange` gives the index of the first change that names a stage or partition that isn't there,
+  decides what an earlier one did, or adds a stage that gets a snapshot. It's 0 for a plan of version
+  0 that has any change, even when there's no manifest.
 - Of several faults, `StageAdded` names the first in the pipeline's list, and `StageRemoved` the first
   in the manifest, which from Rust is in order of name. `PositionLost` and `PartitionClash` name the
   first by stage's name, and then by partition's. Names are ordered by their UTF-8 bytes.
@@ -70,13 +80,23 @@ None.
 - A stage may be renamed to its own name, and a position moved to where it would have gone anyway.
 - A `Move` doesn't stand in for an `Add`, and a stage that's removed but still in the pipeline needs one.
 - Versions don't wrap, so a plan of version 0 doesn't follow a manifest of the highest version.
-- A manifest that has a version other than 0, but no checksum, is refused as damaged.
+
+## The stored manifest
+- `encode` writes one line, `{"manifest":BODY,"crc32":"6d22db77"}`. The checksum is zlib's CRC-32 of
+  BODY's exact bytes, in eight lowercase hex digits. `decode` ignores whitespace after the line.
+- BODY is like `{"checkpoint":12,"positions":{"count":[],"scan":[{"partition":"depot-7","offset":1200}]}}`.
+  A version other than 0 follows the checkpoint, as in `"checkpoint":13,"version":1`.
+- The releases from before checksums wrote just BODY. That's refused as damaged if it has a version
+  other than 0.
 
 ## The sample pipeline
 - It won't start if a numbered entry in its folder is anything but a folder of its own files, since
   it would delete that as a checkpoint. The files of both its versions count as its own. It leaves
   other names alone.
-- `missing-marker` loses a marker of checkpoint 1, or in the second version, of the run's first.
+- Its counter's snapshot begins with a size and a CRC-32. A start from one that doesn't match says
+  that it's damaged, exits with 1 and changes nothing.
+- Either version takes any of the faults. `missing-marker` loses a marker of checkpoint 1, or in the
+  second version, of the run's first.
 - Only one run uses a folder at a time. Another is refused, and doesn't wait.
 - If its folder is renamed, or a link to it is repointed, a run finishes where it started. If the
   folder is removed, the run stops with exit status 1, and doesn't create it again.

@@ -1,4 +1,4 @@
-// Compares every answer with a plain model of the rules in NOTES.md. The pipelines in
+// Compares every answer with a plain model of the rules in README.md and NOTES.md. The pipelines in
 // pipeline.tests do as they're told, but these events may be early, late, repeated or nonsense.
 
 import random

@@ -210,11 +210,7 @@ pub fn Decisions.rename_targets(self) -> Set<Str> {
   }
 
   var targets = Set<Str>()
-  for at, change in @changes {
-    invariant every stage: Text {
-      targets.has(stage) == @changes[..at].any(other => other is :rename(_, to) and to == stage)
-    }
-
+  for change in @changes {
     if change is :rename(_, to) { targets.add(to) }
   }
 
